@@ -29,6 +29,10 @@ type Falloff { along_offset: F64, against_north: F64 }
 
 type Needle { pivot: Vector, neighbors: List<Neighbor>, speed: F64 = 0.0 }
 
+spec fn Needle.looks_within(self, count: Int) -> Bool {
+  every neighbor in @neighbors { 0 <= neighbor.index < count }
+}
+
 // Every frame of a slide: the needles at rest, then one for each tick of the magnet's course, and
 // then one for each tick of the settling period.
 pub fn swing(pivots: [Vector], start: Frame, course: [Magnet]) -> List<Frame> {
@@ -38,7 +42,7 @@ pub fn swing(pivots: [Vector], start: Frame, course: [Magnet]) -> List<Frame> {
   claim every frame in result { frame.size == pivots.size }
 
   var needles = pivots.map(pivot => Needle { pivot, neighbors: neighbors_of(pivot, pivots) })
-  var frames: List<Frame> = [start]
+  var frames: List<Frame> = [copy start]
   ticks = course.size + settling_ticks
   for tick in 0..ticks {
     brake = F64(max(0, tick - (ticks - braking_ticks)))
@@ -58,6 +62,8 @@ pub fn settle(pivots: [Vector], start: Frame, course: [Magnet]) -> Frame {
 }
 
 fn neighbors_of(pivot: Vector, pivots: [Vector]) -> List<Neighbor> {
+  claim every neighbor in result { 0 <= neighbor.index < pivots.size }
+
   var neighbors = List<Neighbor>()
   for index, other in pivots {
     offset = pivot - other
@@ -70,7 +76,11 @@ fn neighbors_of(pivot: Vector, pivots: [Vector]) -> List<Neighbor> {
 }
 
 fn step(edit needles: [Needle], frame: Frame, magnet: Magnet?, damping: F64) -> Frame {
+  proved require frame.size == needles.size
+  proved require every needle in needles { needle.looks_within(frame.size) }
+
   claim result.size == needles.size
+  claim every needle in needles { needle.looks_within(frame.size) }
 
   var next = Frame()
   for i in 0..needles.size {
@@ -84,6 +94,8 @@ fn step(edit needles: [Needle], frame: Frame, magnet: Magnet?, damping: F64) -> 
 }
 
 fn Needle.field(self, frame: Frame, magnet: Magnet?) -> Vector {
+  proved require @looks_within(frame.size)
+
   var field = Vector {}
   for neighbor in @neighbors {
     field += dipole_field(frame[neighbor.index], neighbor.offset, neighbor.falloff)

@@ -1,0 +1,36 @@
+import ./compass { reading }
+import ./slide { Pace, rail_radius }
+
+test "a table has dozens of needles, each with room to turn" {
+  board = Board(each(Layout.all))
+  expect 36 <= board.pivots.size <= 72
+  for pivot in board.pivots {
+    expect board.pivots.count(other => pivot.distance(other) < 0.9) == 1
+  }
+}
+
+test "left alone, a table's needles stay as they begin" {
+  board = Board(each(Layout.all))
+  later = settle(board.pivots, board.opening, [])
+  expect later.map(reading) == board.opening.map(reading)
+  for i, heading in later { expect heading.distance(board.opening[i]) < 0.02 }
+}
+
+test "every slide gets onto the glass, and stays inside the rail" {
+  studs = studs_of(each(Layout.all))
+  pace = each(Pace.all)
+  for gate in 1..=12 {
+    for aim in -10..=10 {
+      course = Slide { gate, aim, pace }.course(studs)
+      expect course.size > 60
+      expect course.all(magnet => magnet.position.length() <= rail_radius)
+    }
+  }
+}
+
+test "slides rearrange the needles without stretching them" {
+  board = Board(each(Layout.all))
+  frame = board.after([Slide { gate: 9 }, Slide { gate: 2, aim: 3, spin: :counterclockwise }])
+  expect frame.all(heading => heading.length().is_near(1.0, 1e-9))
+  expect frame.map(reading) != board.opening.map(reading)
+}

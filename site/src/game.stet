@@ -1,0 +1,110 @@
+// One go at a table: the slides so far, the one that's playing out, and the score.
+//
+// A slide is simulated in full as it's made, and time only chooses which frame to show. So the
+// frame rate, a hidden tab or skipping ahead can't change how the needles end up.
+import ./board { Board }
+import ./compass { Score, reading }
+import ./needles { Frame, swing }
+import ./puzzle { Puzzle, max_slides }
+import ./slide { Magnet, Slide }
+
+pub type Phase = resting | gliding | settling
+
+type Motion { course: List<Magnet>, frames: List<Frame> }
+
+pub type Game {
+  pub readonly board: Board,
+  pub readonly puzzle: Puzzle?,  // In free play, there's none.
+  pub readonly slides: List<Slide> = [],
+  pub readonly ticks_left: Int = 0,  // Until the settling period ends.
+  rest: Frame,
+  motion: Motion = Motion { course: [], frames: [] },
+}
+  claim @slides.size <= 3
+  claim if @puzzle is some(puzzle) { identical(puzzle.board, @board) }
+  claim @ticks_left == 0 or 0 < @ticks_left < @motion.frames.size
+
+  // Nothing but the slides decides where the needles come to rest.
+  claim identical(@rest, @board.after(@slides))
+
+pub fn Game.new(puzzle: Puzzle) -> Game {
+  claim identical(result.puzzle, some(puzzle)) and result.slides.is_empty() and result.can_slide()
+
+  Game { board: puzzle.board, puzzle, rest: puzzle.board.after([]) }
+}
+
+pub fn Game.free(board: Board) -> Game { Game { board, puzzle: none, rest: board.after([]) } }
+
+pub fn Game.can_slide(self) -> Bool { @ticks_left == 0 and @slides.size < max_slides }
+
+// Returns false, and does nothing, if the needles are still moving or the slides are used up.
+pub fn Game.slide(edit self, slide: Slide) -> ignorable Bool {
+  claim result == (old @ticks_left == 0 and old @slides.size < 3)
+  claim if result { @slides == old @slides + [slide] } else { identical(self, old self) }
+  claim identical(@puzzle, old @puzzle)
+
+  // The wait is the whole of the magnet's course, and then five seconds more.
+  claim if result { @ticks_left == slide.course(@board.studs).size + 5 * 60 }
+
+  if not @can_slide() { return false }
+  course = slide.course(@board.studs)
+  frames = swing(@board.pivots, @rest, course)
+  @slides.push(slide)
+  @ticks_left = frames.size - 1
+  @rest = frames[@ticks_left]
+  @motion = Motion { course, frames }
+  true
+}
+
+pub fn Game.advance(edit self, ticks: Size) {
+  claim @ticks_left == max(0, old @ticks_left - ticks)
+  claim @slides == old @slides and identical(@puzzle, old @puzzle)
+
+  @ticks_left = max(0, @ticks_left - ticks)
+}
+
+// Takes back every slide after the first `kept`, even one that's still playing out.
+pub fn Game.rewind(edit self, kept: Size) {
+  claim @slides == (old @slides)[..min(kept, old @slides.size)]
+  claim identical(@puzzle, old @puzzle)
+  claim if kept < old @slides.size { @can_slide() } else { identical(self, old self) }
+
+  if kept >= @slides.size { return }
+  @slides.truncate(kept)
+  @rest = @board.after(@slides)
+  @ticks_left = 0
+}
+
+// There's no score until the magnet is off the glass and the settling period has ended.
+pub fn Game.score(self) -> Score? {
+  claim (result is none) == (@puzzle is none or @ticks_left > 0)
+  claim if result is not none { @magnet() is none }
+  claim if result is some(score) and @puzzle is some(puzzle) {
+    score == compass.score(@board.after(@slides).map(reading), puzzle.picture)
+  }
+
+  // Whoever repeats the recorded slides wins.
+  claim if result is some(score) and @puzzle is some(puzzle) and @slides == puzzle.recording {
+    score.is_perfect()
+  }
+
+  if @ticks_left > 0 { return none }
+  compass.score(@rest.map(reading), (try @puzzle).picture)
+}
+
+// Where the needles point now.
+pub fn Game.frame(self) -> Frame {
+  if @ticks_left == 0 { @rest } else { @motion.frames[@tick()] }
+}
+
+// The magnet, while it's on the glass.
+pub fn Game.magnet(self) -> Magnet? {
+  if @ticks_left == 0 { return none }
+  try @motion.course.get(@tick())
+}
+
+pub fn Game.phase(self) -> Phase {
+  if @ticks_left == 0 { :resting } else if @magnet() is none { :settling } else { :gliding }
+}
+
+fn Game.tick(self) -> Int { @motion.frames.size - 1 - @ticks_left }
