@@ -13,14 +13,14 @@ main {
   grid-template:
     "stage goal" auto
     "stage play" 1fr
-    / minmax(0, max(26rem, 100dvh - 5.5rem)) 23rem;
+    / minmax(0, max(26rem, 100dvh - 5.5rem)) minmax(22rem, 26rem);
   justify-content: center;
   gap: 1rem clamp(1.5rem, 4vw, 4rem);
 }
 
 .stage { grid-area: stage }
 .goal { grid-area: goal }
-.play { grid-area: play }
+.play { grid-area: play; align-self: start; --gap: 0.75rem; outline: none }
 
 @media (width < 52rem) {
   .page { padding-inline: 0.625rem }

@@ -1,6 +1,7 @@
 // The Passing Magnet: slide a magnet over compass needles, and leave them as they're pictured.
-import ./field { Picture }
-import ./session
+import ./controls { Controls }
+import ./goal { Goal }
+import ./status { SlideList, Status }
 import ./tabletop { Tabletop }
 
 view Page() {
@@ -9,10 +10,13 @@ view Page() {
       <h1>"The Passing Magnet"</h1>
     </header>
     <main>
-      <section class="goal" aria-label="Goal">
-        if session.puzzle is some(puzzle) { <Picture puzzle={puzzle}/> }
-      </section>
+      <section class="goal" aria-label="Goal"><Goal/></section>
       <section class="stage" aria-label="Table"><Tabletop/></section>
+      <section class="play stack" aria-label="Your slides" tabindex="-1">
+        <Status/>
+        <Controls/>
+        <SlideList/>
+      </section>
     </main>
   </div>
 }

@@ -1,4 +1,5 @@
-import test_tabs { css, open_tab }
+import test_tabs { BrowserTab, css, open_tab, wait }
+import ./player { line_up, notice, play_out, slides_made, solve_first_puzzle, tally }
 
 with test_tabs
 
@@ -9,4 +10,76 @@ test "the table and the picture each show every needle" {
   expect tab.count(css(".picture .needle")) == 59
   expect tab.count(css(".tabletop .needle.east")) == 30
   expect tab.count(css(".tabletop .needle.west")) == 29
+}
+
+test "the recorded slide matches every needle, and ends the game" {
+  tab = open_tab("/")
+
+  // Row by row, the picture has 4 + 4 + 4 + 4 + 3 + 2 needles that point neither east nor west.
+  expect tally(tab) == "38 of 59 match"
+  solve_first_puzzle(tab)
+  expect tally(tab) == "59 of 59 match"
+  expect notice(tab) == "Every needle matches, in 1 slide!"
+  expect slides_made(tab) == ["9 o'clock, 5° left, brisk, clockwise"]
+  expect tab.count(css(".magnet")) == 0
+  expect tab.count(css(".tabletop .needle.north")) == 4
+  expect tab.count(css(".tabletop .needle.southeast")) == 4
+}
+
+test "there's no score until five seconds after the magnet has left" {
+  tab = open_tab("/")
+  tab.set_frame_rate(10)
+  tab.click("Slide")
+  wait(1s)
+  expect notice(tab) == "The magnet is on the glass." and tally(tab) == "– of 59 match"
+  while tab.count(css(".magnet")) == 1 { wait(100ms) }
+
+  expect notice(tab) == "The needles are settling." and tab.is_visible("5 s")
+  wait(4700ms)
+  expect tally(tab) == "– of 59 match" and tab.is_visible("1 s") and tab.is_disabled("Slide")
+  wait(500ms)
+  watched = tally(tab)
+  expect watched != "– of 59 match"
+
+  tab.click("Undo")
+  play_out(tab)
+  expect tally(tab) == watched
+}
+
+test "a double click makes one slide" {
+  tab = open_tab("/")
+  tab.double_click("Slide")
+  expect slides_made(tab).size == 1
+}
+
+test "after three slides, the player has to undo or start over" {
+  tab = open_tab("/")
+  expect tab.is_disabled("Undo") and tab.is_disabled("Start over")
+  for gate in 1..=3 {
+    line_up(tab, gate, 2, spin: "Counterclockwise")
+    play_out(tab)
+  }
+
+  expect tab.is_disabled("Slide")
+  expect notice(tab) == "That's all three slides. Undo one, or start over."
+  tab.click("Undo")
+  expect slides_made(tab) == [
+    "1 o'clock, 10° right, gentle, counterclockwise",
+    "2 o'clock, 10° right, gentle, counterclockwise",
+  ]
+  expect not tab.is_disabled("Slide")
+  tab.click("Start over")
+  expect slides_made(tab).is_empty() and tally(tab) == "38 of 59 match"
+}
+
+test "a slide that's undone halfway leaves no trace" {
+  tab = open_tab("/")
+  tab.set_frame_rate(10)
+  tab.click("Slide")
+  wait(1s)
+  tab.click("Undo")
+  wait(1s)
+  expect tally(tab) == "38 of 59 match"
+  solve_first_puzzle(tab)
+  expect tally(tab) == "59 of 59 match"
 }

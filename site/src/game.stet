@@ -103,6 +103,11 @@ pub fn Game.magnet(self) -> Magnet? {
   try @motion.course.get(@tick())
 }
 
+// How much of its course the magnet has covered, in the slide that's playing out.
+pub fn Game.ticks_glided(self) -> Int {
+  if @ticks_left == 0 { 0 } else { min(@tick(), @motion.course.size) }
+}
+
 pub fn Game.phase(self) -> Phase {
   if @ticks_left == 0 { :resting } else if @magnet() is none { :settling } else { :gliding }
 }

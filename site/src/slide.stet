@@ -81,6 +81,10 @@ pub fn Slide.course(self, studs: [Vector]) -> List<Magnet> {
   course
 }
 
+pub fn Slide.path(self, studs: [Vector]) -> List<Vector> {
+  @course(studs).map(magnet => magnet.position)
+}
+
 // Iron draws the magnet whichever pole faces it. The pull reaches further than real iron's, which
 // makes for wide curves.
 fn pull(studs: [Vector], position: Vector) -> Vector {

@@ -1,5 +1,6 @@
 // The table: its rail and gates, and the needles under its glass.
 import ./field { Field }
+import ./magnet_view { Courses, MagnetInPlay }
 import ./session
 import ./slide { gate_position, glass_radius, rail_radius }
 import ./svg
@@ -16,6 +17,8 @@ pub view Tabletop() {
   >
     <Rail/>
     <Field board={session.board} headings={session.frame}/>
+    <Courses/>
+    <MagnetInPlay/>
   </svg>
 }
 

@@ -1,0 +1,25 @@
+// The picture to match, and how near the table is to it.
+import ./field { Picture }
+import ./session
+
+pub view Goal() {
+  puzzle = session.puzzle else return
+
+  <div class="brief">
+    <Picture puzzle={puzzle}/>
+    <div>
+      <h2>"Match this"</h2>
+      <p class="muted">"Made in {puzzle.recording.size.with_noun("slide", "slides")}"</p>
+      <Tally/>
+    </div>
+  </div>
+}
+
+view Tally() {
+  <p class="tally" class.perfect={session.is_solved}>
+    <strong>
+      if session.score is some(score) { "{score.matches}" } else { "–" }
+    </strong>
+    " of {session.board.pivots.size} match"
+  </p>
+}

@@ -1,0 +1,37 @@
+.notice {
+  display: flex;
+  align-items: center;
+  gap: 0.75rem;
+  min-height: 4.25rem;
+  padding-block: 0.4rem;
+  border-block: 1px solid var(--hairline);
+}
+
+.message { flex: 1; margin: 0; line-height: 1.35 }
+.solved .message { color: var(--brass); font: italic 1.35rem var(--font-heading) }
+.countdown { color: var(--brass); font-variant-numeric: tabular-nums }
+
+.slides { display: grid; gap: 0.4rem; margin: 0; padding: 0; counter-reset: slide }
+
+.slides li {
+  display: flex;
+  align-items: center;
+  gap: 0.6rem;
+  margin: 0;
+  color: var(--muted-foreground);
+  font-size: 0.85rem;
+}
+
+.slides li::before {
+  content: counter(slide);
+  counter-increment: slide;
+  flex: none;
+  width: 1.5rem;
+  border: 1px solid var(--hairline);
+  border-radius: 50%;
+  line-height: calc(1.5rem - 2px);
+  text-align: center;
+}
+
+.slides li.used { color: var(--ivory) }
+.slides li.used::before { background: var(--brass); color: #1c1408 }
