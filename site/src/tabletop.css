@@ -6,6 +6,10 @@
   user-select: none;
 }
 
+.ready { cursor: crosshair; touch-action: none }
+.ready .gate { cursor: grab }
+.ready .gate:hover circle { fill: #46341c }
+
 .graduations {
   fill: none;
   stroke: var(--brass);

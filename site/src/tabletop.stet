@@ -1,19 +1,22 @@
 // The table: its rail and gates, and the needles under its glass.
 import ./field { Field }
+import ./gesture { span }
 import ./magnet_view { Courses, MagnetInPlay }
 import ./session
 import ./slide { gate_position, glass_radius, rail_radius }
 import ./svg
 
-// The drawing is a square of this size, with the middle of the glass at its center.
-const span = 12.0
-
 pub view Tabletop() {
   <svg
     class="tabletop"
+    class.ready={session.can_slide}
     viewBox="{-span / 2.0} {-span / 2.0} {span} {span}"
     role="img"
     aria-label="A glass table with {session.board.pivots.size} compass needles"
+    on.pointerdown={gesture.press(event)}
+    on.pointermove={gesture.drag(event)}
+    on.pointerup={gesture.release(event)}
+    on.pointercancel={gesture.cancel(event)}
   >
     <Rail/>
     <Field board={session.board} headings={session.frame}/>

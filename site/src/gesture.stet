@@ -1,0 +1,66 @@
+// Follows a mouse or a finger on the table. A press on the rail picks up the magnet, which is slid
+// if it's let go over the glass. A press on the glass only aims.
+import ./pointing { aim_toward, is_on_glass, nearest_gate }
+import ./session
+import ./slide { Slide, glass_radius }
+import ./vector { Vector }
+
+// The table's drawing is a square of this size, with the middle of the glass at its center.
+pub const span = 12.0
+
+// A hand that carries the magnet round the rail may stray this far onto the glass.
+const leeway = 0.5
+
+type Intent = carry | throw | aim
+data Grip { pointer: Int, intent: Intent }
+
+var grip: Grip? = none
+
+pub fn press(event: PointerEvent) {
+  if event.button != 0 or @grip is not none or not session.can_slide { return }
+
+  @grip = Grip {
+    pointer: event.id,
+    intent: if is_on_glass(point_of(event)) { :aim } else { :carry },
+  }
+
+  drag(event)
+}
+
+pub fn drag(event: PointerEvent) {
+  intent = intent_of(event) else return
+  point = point_of(event)
+  if intent == :carry and point.length() > glass_radius - leeway {
+    session.line_up(Slide { ..session.plan, gate: nearest_gate(point) })
+    return
+  }
+
+  if intent == :carry { @grip = Grip { pointer: event.id, intent: :throw } }
+  session.line_up(Slide { ..session.plan, aim: aim_toward(session.plan.gate, point) })
+}
+
+pub fn release(event: PointerEvent) {
+  if intent_of(event) is some(:throw) and is_on_glass(point_of(event)) { session.launch() }
+  cancel(event)
+}
+
+pub fn cancel(event: PointerEvent) {
+  if intent_of(event) is not none { @grip = none }
+}
+
+// If the slide is made some other way in the middle of a drag, letting go mustn't make another.
+task let_go {
+  run while not session.can_slide
+
+  @grip = none
+}
+
+// This is none for any pointer but the one that has the grip.
+fn intent_of(event: PointerEvent) -> Intent? {
+  held = try @grip
+  if held.pointer == event.id { held.intent } else { none }
+}
+
+fn point_of(event: PointerEvent) -> Vector {
+  Vector { x: event.x, y: event.y } * (span / event.width) - span / 2.0
+}

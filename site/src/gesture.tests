@@ -1,0 +1,59 @@
+import test_tabs { BrowserTab, css, open_tab }
+import ./player { gate_and_aim, slides_made }
+
+with test_tabs
+
+fn drag_through(tab: BrowserTab, points: [(F64, F64)]) {
+  for i, (x, y) in points {
+    tab.point_at(css(".tabletop"), x, y)
+    if i == 0 { tab.pointer_down() }
+  }
+}
+
+test "dragging from a gate onto the glass and letting go makes a slide" {
+  tab = open_tab("/")
+
+  // From 9 o'clock, a point 5.35 ahead and 0.47 to the left is 5 degrees off.
+  drag_through(tab, [(-5.35, 0.0), (0.0, -0.47)])
+  expect slides_made(tab).is_empty()
+  tab.pointer_up()
+  expect slides_made(tab) == ["9 o'clock, 5° left, gentle, clockwise"]
+}
+
+test "carrying the magnet round the rail only changes its gate, even if the hand strays a little" {
+  tab = open_tab("/")
+  drag_through(tab, [(0.0, 5.35), (4.6, 0.0)])
+  tab.pointer_up()
+  expect gate_and_aim(tab) == ["3 o'clock", "straight"] and slides_made(tab).is_empty()
+}
+
+test "a drag that begins on the glass only aims, and stops aiming when it's let go" {
+  tab = open_tab("/")
+  drag_through(tab, [(0.0, 0.0), (3.0, 2.35)])
+  tab.pointer_up()
+  tab.point_at(css(".tabletop"), -3.0, 0.0)
+  expect gate_and_aim(tab) == ["6 o'clock", "45° right"] and slides_made(tab).is_empty()
+}
+
+test "letting go off the glass calls the slide off" {
+  tab = open_tab("/")
+  drag_through(tab, [(-5.35, 0.0), (0.0, 0.0), (5.5, 0.0)])
+  tab.pointer_up()
+  expect gate_and_aim(tab) == ["9 o'clock", "straight"] and slides_made(tab).is_empty()
+}
+
+test "a second finger is ignored, and an interrupted touch makes no slide" {
+  tab = open_tab("/")
+  tabletop = css(".tabletop")
+  tab.finger_down(tabletop, -5.35, 0.0)
+  tab.finger_move(tabletop, 0.0, 0.0)
+  tab.finger_down(tabletop, 1.0, 3.0, finger: 2)
+  tab.finger_up(finger: 2)
+  tab.cancel_touch()
+  expect gate_and_aim(tab) == ["9 o'clock", "straight"] and slides_made(tab).is_empty()
+
+  tab.finger_down(tabletop, 5.35, 0.0)
+  tab.finger_move(tabletop, 0.0, 0.0)
+  tab.finger_up()
+  expect slides_made(tab) == ["3 o'clock, straight, gentle, clockwise"]
+}
