@@ -7,7 +7,7 @@ import /site/src/compass { reading }
 import /site/src/needles { Frame, settle, swing }
 import /site/src/slide { Magnet, Pace, Slide, Spin, max_aim }
 
-const tries_per_slide = 250
+const tries_per_slide = 500
 
 fn main() -> u8 {
   [name, count, seed] = Env.args() else return usage()
@@ -54,12 +54,15 @@ fn merit(board: Board, start: Frame, candidate: Slide) -> Int {
   min(turned(start, end), 22) + turned(frames[course.size + 60], end)
 }
 
-// The course is a long one, and bends by more than 30 degrees.
+// The course is a long one, and bends by more than 45 degrees without bouncing.
 fn is_shapely(course: [Magnet]) -> Bool {
   if not (150 <= course.size <= 300) { return false }
-  going_in = course[1].position - course[0].position
-  coming_out = course[course.size - 1].position - course[course.size - 2].position
-  going_in.unit().dot(coming_out.unit()) < 0.86
+  steps = List.filled_by(course.size - 1, i => (course[i + 1].position - course[i].position).unit())
+  for i in 1..steps.size {
+    if steps[i - 1].dot(steps[i]) < 0.99 { return false }
+  }
+
+  steps[0].dot(steps[steps.size - 1]) < 0.7
 }
 
 // The needles have really stopped, and each is within 19 degrees of how it's read.

@@ -15,15 +15,15 @@ test "the table and the picture each show every needle" {
 test "the recorded slide matches every needle, and ends the game" {
   tab = open_tab("/")
 
-  // Row by row, the picture has 4 + 4 + 4 + 4 + 3 + 2 needles that point neither east nor west.
-  expect tally(tab) == "38 of 59 match"
+  // Row by row, the picture leaves 2 + 1 + 1 + 1 + 2 + 3 + 4 + 5 needles as they began.
+  expect tally(tab) == "19 of 59 match"
   solve_first_puzzle(tab)
   expect tally(tab) == "59 of 59 match"
   expect notice(tab) == "Every needle matches, in 1 slide!"
-  expect slides_made(tab) == ["9 o'clock, 5° left, brisk, clockwise"]
+  expect slides_made(tab) == ["7 o'clock, 15° left, gentle, clockwise"]
   expect tab.count(css(".magnet")) == 0
   expect tab.count(css(".tabletop .needle.north")) == 4
-  expect tab.count(css(".tabletop .needle.southeast")) == 4
+  expect tab.count(css(".tabletop .needle.southeast")) == 13
 }
 
 test "there's no score until five seconds after the magnet has left" {
@@ -69,7 +69,7 @@ test "after three slides, the player has to undo or start over" {
   ]
   expect not tab.is_disabled("Slide")
   tab.click("Start over")
-  expect slides_made(tab).is_empty() and tally(tab) == "38 of 59 match"
+  expect slides_made(tab).is_empty() and tally(tab) == "19 of 59 match"
 }
 
 test "a slide that's undone halfway leaves no trace" {
@@ -79,7 +79,7 @@ test "a slide that's undone halfway leaves no trace" {
   wait(1s)
   tab.click("Undo")
   wait(1s)
-  expect tally(tab) == "38 of 59 match"
+  expect tally(tab) == "19 of 59 match"
   solve_first_puzzle(tab)
   expect tally(tab) == "59 of 59 match"
 }

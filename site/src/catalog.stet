@@ -16,33 +16,33 @@ pub const levels: List<Level> = [
     title: "First Pass",
     layout: :furrows,
     scuffs_per_slide: 5,
-    recording: [Slide { gate: 9, aim: -1, pace: :brisk, spin: :clockwise }],
+    recording: [Slide { gate: 7, aim: -3, pace: :gentle, spin: :clockwise }],
   },
   Level {
     title: "Half Moon",
     layout: :rings,
     scuffs_per_slide: 4,
-    recording: [Slide { gate: 6, aim: -1, pace: :gentle, spin: :counterclockwise }],
+    recording: [Slide { gate: 6, aim: 3, pace: :gentle, spin: :clockwise }],
   },
   Level {
     title: "Stir the Hive",
     layout: :honeycomb,
     scuffs_per_slide: 3,
-    recording: [Slide { gate: 2, aim: 3, pace: :brisk, spin: :clockwise }],
+    recording: [Slide { gate: 5, aim: -5, pace: :brisk, spin: :counterclockwise }],
   },
   Level {
     title: "Undertow",
     layout: :shoal,
     scuffs_per_slide: 2,
-    recording: [Slide { gate: 3, aim: 4, pace: :gentle, spin: :clockwise }],
+    recording: [Slide { gate: 3, aim: 8, pace: :gentle, spin: :counterclockwise }],
   },
   Level {
     title: "Warp and Weft",
     layout: :basket,
     scuffs_per_slide: 4,
     recording: [
-      Slide { gate: 7, aim: -10, pace: :gentle, spin: :counterclockwise },
-      Slide { gate: 2, aim: 4, pace: :brisk, spin: :clockwise },
+      Slide { gate: 7, aim: -5, pace: :gentle, spin: :counterclockwise },
+      Slide { gate: 12, aim: -3, pace: :gentle, spin: :clockwise },
     ],
   },
   Level {
@@ -50,8 +50,8 @@ pub const levels: List<Level> = [
     layout: :furrows,
     scuffs_per_slide: 4,
     recording: [
-      Slide { gate: 7, aim: 0, pace: :gentle, spin: :counterclockwise },
-      Slide { gate: 1, aim: -1, pace: :gentle, spin: :counterclockwise },
+      Slide { gate: 10, aim: -7, pace: :gentle, spin: :counterclockwise },
+      Slide { gate: 11, aim: 2, pace: :gentle, spin: :clockwise },
     ],
   },
   Level {
@@ -59,8 +59,8 @@ pub const levels: List<Level> = [
     layout: :sunflower,
     scuffs_per_slide: 3,
     recording: [
-      Slide { gate: 6, aim: -1, pace: :gentle, spin: :counterclockwise },
-      Slide { gate: 2, aim: -5, pace: :gentle, spin: :clockwise },
+      Slide { gate: 1, aim: -9, pace: :brisk, spin: :clockwise },
+      Slide { gate: 3, aim: -4, pace: :gentle, spin: :clockwise },
     ],
   },
   Level {
@@ -68,8 +68,8 @@ pub const levels: List<Level> = [
     layout: :rings,
     scuffs_per_slide: 3,
     recording: [
-      Slide { gate: 2, aim: 1, pace: :gentle, spin: :clockwise },
-      Slide { gate: 7, aim: 1, pace: :gentle, spin: :clockwise },
+      Slide { gate: 3, aim: -3, pace: :gentle, spin: :counterclockwise },
+      Slide { gate: 9, aim: 4, pace: :gentle, spin: :clockwise },
     ],
   },
   Level {
@@ -77,9 +77,9 @@ pub const levels: List<Level> = [
     layout: :honeycomb,
     scuffs_per_slide: 4,
     recording: [
-      Slide { gate: 5, aim: -3, pace: :brisk, spin: :counterclockwise },
-      Slide { gate: 7, aim: 6, pace: :gentle, spin: :clockwise },
-      Slide { gate: 3, aim: 6, pace: :gentle, spin: :clockwise },
+      Slide { gate: 2, aim: 10, pace: :gentle, spin: :counterclockwise },
+      Slide { gate: 9, aim: 5, pace: :brisk, spin: :counterclockwise },
+      Slide { gate: 11, aim: 7, pace: :gentle, spin: :clockwise },
     ],
   },
   Level {
@@ -87,9 +87,9 @@ pub const levels: List<Level> = [
     layout: :shoal,
     scuffs_per_slide: 3,
     recording: [
-      Slide { gate: 9, aim: -4, pace: :gentle, spin: :counterclockwise },
-      Slide { gate: 7, aim: 4, pace: :gentle, spin: :clockwise },
-      Slide { gate: 10, aim: -3, pace: :gentle, spin: :counterclockwise },
+      Slide { gate: 1, aim: -9, pace: :gentle, spin: :counterclockwise },
+      Slide { gate: 8, aim: -4, pace: :brisk, spin: :clockwise },
+      Slide { gate: 10, aim: 8, pace: :gentle, spin: :clockwise },
     ],
   },
   Level {
@@ -97,9 +97,9 @@ pub const levels: List<Level> = [
     layout: :basket,
     scuffs_per_slide: 3,
     recording: [
-      Slide { gate: 1, aim: -10, pace: :gentle, spin: :counterclockwise },
-      Slide { gate: 11, aim: -4, pace: :brisk, spin: :counterclockwise },
-      Slide { gate: 12, aim: 2, pace: :gentle, spin: :clockwise },
+      Slide { gate: 2, aim: -7, pace: :brisk, spin: :clockwise },
+      Slide { gate: 4, aim: -9, pace: :brisk, spin: :clockwise },
+      Slide { gate: 11, aim: -8, pace: :brisk, spin: :counterclockwise },
     ],
   },
   Level {
@@ -107,9 +107,9 @@ pub const levels: List<Level> = [
     layout: :sunflower,
     scuffs_per_slide: 2,
     recording: [
-      Slide { gate: 4, aim: -8, pace: :gentle, spin: :counterclockwise },
-      Slide { gate: 9, aim: 3, pace: :brisk, spin: :clockwise },
-      Slide { gate: 3, aim: -8, pace: :gentle, spin: :counterclockwise },
+      Slide { gate: 3, aim: -3, pace: :gentle, spin: :clockwise },
+      Slide { gate: 5, aim: -7, pace: :brisk, spin: :counterclockwise },
+      Slide { gate: 1, aim: -8, pace: :brisk, spin: :clockwise },
     ],
   },
 ]

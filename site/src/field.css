@@ -15,6 +15,11 @@
 .facet { fill: rgb(0 0 0 / 0.18) }
 .pin { fill: var(--ivory); stroke: #0b151c; stroke-width: 0.025 }
 
+.miss { animation: appear 0.5s }
+.ring { fill: none; stroke: currentColor; stroke-opacity: 0.65; stroke-width: 0.022 }
+.dot { fill: currentColor; stroke: #0b151c; stroke-width: 0.02 }
+@keyframes appear { from { opacity: 0 } }
+
 .aura { fill: none; stroke: rgb(200 215 225 / 0.16); stroke-width: 0.015 }
 .iron { fill: #7d868e; stroke: #c3cad0; stroke-width: 0.035 }
 .bolt { fill: #3a4148 }

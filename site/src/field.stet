@@ -2,7 +2,7 @@
 // easy to compare.
 import ./board { Board }
 import ./chains { next_in_chain }
-import ./compass { reading }
+import ./compass { Direction, reading }
 import ./puzzle { Puzzle }
 import ./slide { stud_radius }
 import ./svg
@@ -23,6 +23,14 @@ pub view Picture(puzzle: Puzzle) {
     <circle class="plate" r="5"/>
     <Field board={puzzle.board} headings={puzzle.picture.map(direction => direction.heading())}/>
   </svg>
+}
+
+// Rings a needle that doesn't match, with a dot where it should point.
+pub view Miss(pivot: Vector, wanted: Direction) {
+  <g class="miss {wanted.name}" transform="{svg.move_to(pivot)} {svg.turn_to(wanted.heading())}">
+    <circle class="ring" r="0.42"/>
+    <circle class="dot" cy="-0.4" r="0.07"/>
+  </g>
 }
 
 view Needle(pivot: Vector, heading: Vector) {

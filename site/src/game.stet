@@ -92,6 +92,23 @@ pub fn Game.score(self) -> Score? {
   compass.score(@rest.map(reading), (try @puzzle).picture)
 }
 
+// The needles that the score didn't count.
+pub fn Game.misses(self) -> List<Int> {
+  claim if @ticks_left > 0 { result.is_empty() }
+  claim if @ticks_left == 0 and @puzzle is some(puzzle) {
+    every i, wanted in puzzle.picture { result.has(i) == (reading(@rest[i]) != wanted) }
+  }
+
+  var misses = List<Int>()
+  if @ticks_left == 0 and @puzzle is some(puzzle) {
+    for i, wanted in puzzle.picture {
+      if reading(@rest[i]) != wanted { misses.push(i) }
+    }
+  }
+
+  misses
+}
+
 // Where the needles point now.
 pub fn Game.frame(self) -> Frame {
   if @ticks_left == 0 { @rest } else { @motion.frames[@tick()] }

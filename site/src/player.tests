@@ -21,7 +21,7 @@ pub fn play_out(tab: BrowserTab) {
 }
 
 pub fn solve_first_puzzle(tab: BrowserTab) {
-  line_up(tab, 9, -1, pace: "Brisk")
+  line_up(tab, 7, -3)
   play_out(tab)
 }
 

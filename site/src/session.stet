@@ -19,6 +19,7 @@ pub live score = @game.score()
 pub live is_solved = @score is some(it) and it.is_perfect()
 pub live can_slide = @game.can_slide() and not @is_solved
 pub live planned_path = @plan.path(@board.studs)
+pub live scuffs_per_slide = levels[0].scuffs_per_slide
 
 pub fn line_up(slide: Slide) {
   if @can_slide { @plan = slide }
@@ -30,9 +31,15 @@ pub fn launch() {
 
 pub fn skip_ahead() { @game.advance(@game.ticks_left) }
 
-pub fn undo() { @game.rewind(max(0, @slides.size - 1)) }
+pub fn undo() { rewind(max(0, @slides.size - 1)) }
 
-pub fn start_over() { @game.rewind(0) }
+pub fn start_over() { rewind(0) }
+
+// The first slide that's taken back is lined up again, ready to be adjusted.
+fn rewind(kept: Size) {
+  @plan = @slides.get(kept) else return
+  @game.rewind(kept)
+}
 
 task keep_time {
   run while @phase != :resting

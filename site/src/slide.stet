@@ -17,7 +17,7 @@ pub const max_glide_ticks = 7 * ticks_per_second
 pub const max_aim = 10
 pub const degrees_per_aim = 5
 
-const stud_pull = 3.0
+const stud_pull = 5.0
 
 // The gates stand round the rail like the hours on a clock.
 pub type Gate = Int where 1 <= it <= 12
@@ -26,8 +26,8 @@ pub type Gate = Int where 1 <= it <= 12
 pub type Aim = Int where -max_aim <= it <= max_aim
 
 pub table Pace | label: Str | speed: F64 {
-  gentle       | "Gentle"   | 2.7
-  brisk        | "Brisk"    | 3.9
+  gentle       | "Gentle"   | 2.0
+  brisk        | "Brisk"    | 3.2
 }
 
 pub table Spin     | label: Str         | radians_per_second: F64 {

@@ -5,9 +5,9 @@ fn end_of(slide: Slide, studs: [Vector]) -> Vector {
 test "with no studs, the magnet crosses to the opposite gate at its pace" {
   expect end_of(Slide { gate: 9 }, []).distance(Vector { x: 5.35 }) < 0.05
 
-  // The table is 10.7 across, which takes 3.96 seconds at 2.7, and 2.74 at 3.9.
-  expect Slide { gate: 9 }.course([]).size == 237
-  expect Slide { gate: 9, pace: :brisk }.course([]).size == 164
+  // The table is 10.7 across, which takes 5.35 seconds at 2, and 3.34 at 3.2.
+  expect Slide { gate: 9 }.course([]).size == 321
+  expect Slide { gate: 9, pace: :brisk }.course([]).size == 200
 }
 
 test "aiming 30 degrees right from 6 o'clock arrives at 2 o'clock" {

@@ -1,4 +1,5 @@
 // Says what's happening on the table, and lists the slides so far.
+import ./clues
 import ./puzzle { max_slides }
 import ./session
 import ./slide { ticks_per_second }
@@ -16,8 +17,29 @@ fn advice() -> Text {
     return "Every needle matches, in {used.with_noun("slide", "slides")}!"
   }
 
+  if clues.tracks_left.is_empty() {
+    if used == 1 {
+      return "You've covered every scuff. Undo, and try the other spin."
+    }
+
+    return "You've covered every scuff. Go back, and try other spins or another order."
+  }
+
   if used == max_slides { return "That's all three slides. Undo one, or start over." }
-  "You have {(max_slides - used).with_noun("slide", "slides")} left."
+  if clues.is_on_track {
+    return "That course fits the scuffs. Pick a spin, and slide!"
+  }
+
+  if clues.is_any_lit {
+    return "That follows part of a track. Try the other pace, or another aim or gate."
+  }
+
+  if used == 0 {
+    return "The magnet that made this picture left white scuffs on the glass. "
+      + "Pick a numbered gate, then drag on the glass to aim along them."
+  }
+
+  "You have {(max_slides - used).with_noun("slide", "slides")} left. The ringed needles don't match yet."
 }
 
 pub view Status() {

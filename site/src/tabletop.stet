@@ -1,4 +1,5 @@
 // The table: its rail and gates, and the needles under its glass.
+import ./clues { Misses, Scuffs }
 import ./field { Field }
 import ./gesture { span }
 import ./magnet_view { Courses, MagnetInPlay }
@@ -20,6 +21,8 @@ pub view Tabletop() {
   >
     <Rail/>
     <Field board={session.board} headings={session.frame}/>
+    <Misses/>
+    <Scuffs/>
     <Courses/>
     <MagnetInPlay/>
   </svg>

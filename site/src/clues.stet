@@ -1,0 +1,50 @@
+// What the table tells the player: the scuffs on its glass, and which needles don't match.
+import ./field { Miss }
+import ./scuffs { Scuff, Track }
+import ./session
+import ./svg
+
+live recording = session.puzzle?.recording else []
+live tracks = @recording.map(it => Track(it.path(session.board.studs), session.scuffs_per_slide))
+live paths_taken = session.slides.map(it => it.path(session.board.studs))
+
+// A slide that follows the whole of a track wipes it off the glass.
+pub live tracks_left =
+  @tracks.filter(track => not @paths_taken.any(path => track.is_followed_by(path)))
+
+pub live is_on_track = @tracks_left.any(track => track.is_followed_by(session.planned_path))
+pub live is_any_lit = @tracks_left.any(track => track.scuffs.any(scuff => is_lit(scuff)))
+
+fn is_lit(scuff: Scuff) -> Bool {
+  session.can_slide and scuff.is_followed_by(session.planned_path)
+}
+
+pub view Scuffs() {
+  if session.is_solved { return }
+
+  <g class="scuffs" class.dimmed={session.phase != :resting}>
+    for i, scuff in @tracks_left.flat_map(track => track.scuffs) key i {
+      <ScuffMark scuff={scuff}/>
+    }
+  </g>
+}
+
+view ScuffMark(scuff: Scuff) {
+  <g class="scuff" class.lit={is_lit(scuff)}>
+    <polyline class="haze" points={svg.points(scuff.points)}/>
+    <polyline class="scratch" points={svg.points(scuff.points)}/>
+    <path
+      class="scratch"
+      d="M-.12 .15 0 0 .12 .15"
+      transform="{svg.move_to(scuff.tip())} {svg.turn_to(scuff.heading())}"
+    />
+  </g>
+}
+
+pub view Misses() {
+  puzzle = session.puzzle else return
+
+  for i in session.game.misses() {
+    <Miss pivot={puzzle.board.pivots[i]} wanted={puzzle.picture[i]}/>
+  }
+}

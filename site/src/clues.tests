@@ -1,0 +1,50 @@
+import test_tabs { css, open_tab }
+import ./player { gate_and_aim, line_up, notice, play_out, tally }
+
+with test_tabs
+
+test "the scuffs light up once the course follows them" {
+  tab = open_tab("/")
+  expect tab.count(css(".scuff")) == 5 and tab.count(css(".scuff.lit")) == 0
+  line_up(tab, 7, -3, pace: "Brisk")
+  expect 0 < tab.count(css(".scuff.lit")) < 5
+  expect notice(tab).contains("other pace")
+  tab.click("Gentle")
+  expect tab.count(css(".scuff.lit")) == 5
+  expect notice(tab).starts_with("That course fits the scuffs.")
+}
+
+test "the dotted course starts at the chosen gate" {
+  tab = open_tab("/")
+
+  // One gentle tick is 0.033, from a gate that's 5.35 out.
+  line_up(tab, 9, 0)
+  expect (tab.attribute(css(".course"), "points") else "").starts_with("-5.317,0 ")
+}
+
+test "the right course with the wrong spin gets advice that works" {
+  tab = open_tab("/")
+  line_up(tab, 7, -3, spin: "Counterclockwise")
+  play_out(tab)
+  expect notice(tab) == "You've covered every scuff. Undo, and try the other spin."
+  expect tally(tab) == "{59 - tab.count(css(".miss"))} of 59 match"
+
+  // Undo lines up the slide that it takes back.
+  line_up(tab, 2, 4)
+  tab.click("Undo")
+  expect gate_and_aim(tab) == ["7 o'clock", "15° left"]
+  tab.click("Clockwise")
+  play_out(tab)
+  expect tally(tab) == "59 of 59 match"
+}
+
+test "a needle that doesn't match is marked with where it should point, but only at rest" {
+  tab = open_tab("/")
+  expect tab.count(css(".miss")) == 40
+  expect tab.count(css(".miss.north")) == 4
+
+  // This is the first needle of the second row.
+  expect tab.count(css(`.miss.southwest[transform="translate(-3.5,-2.5) rotate(-135)"]`)) == 1
+  tab.click("Slide")
+  expect tab.count(css(".miss")) == 0
+}

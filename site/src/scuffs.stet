@@ -1,0 +1,44 @@
+// The marks that a puzzle's recorded slides left on the glass. One notch of aim can change half the
+// needles, so the picture alone would leave the player guessing. The scuffs show where the magnet
+// went, but not how it spun or which slide came first.
+import ./vector { Vector }
+
+const length = 0.7
+
+// A path follows a scuff if it comes this close to every point of it.
+const tolerance = 0.09
+
+pub data Scuff { points: List<Vector> }
+
+// The scuffs that one slide left, spread evenly along its path.
+pub data Track { scuffs: List<Scuff> }
+
+pub fn Track.new(path: [Vector], count: Size) -> Track {
+  Track { scuffs: List.filled_by(count, i => scuff_at(path, (i + 1) * path.size / (count + 1))) }
+}
+
+pub fn Track.is_followed_by(self, path: [Vector]) -> Bool {
+  @scuffs.all(scuff => scuff.is_followed_by(path))
+}
+
+fn scuff_at(path: [Vector], middle: Int) -> Scuff {
+  var from = middle, to = middle
+  while from > 0 and path[from - 1].distance(path[middle]) < length / 2.0 { from -= 1 }
+  while to < path.size and path[to].distance(path[middle]) < length / 2.0 { to += 1 }
+
+  Scuff { points: path[from..to] }
+}
+
+// The path has to pass the scuff's points in order, so going the wrong way doesn't count.
+pub fn Scuff.is_followed_by(self, path: [Vector]) -> Bool {
+  var at = 0
+  for point in @points {
+    at += path[at..].find_where(step => step.distance(point) < tolerance) else return false
+  }
+
+  true
+}
+
+pub fn Scuff.tip(self) -> Vector { @points[@points.size - 1] }
+
+pub fn Scuff.heading(self) -> Vector { @tip() - @points[@points.size - 2] }
