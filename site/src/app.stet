@@ -1,13 +1,20 @@
 // The Passing Magnet: slide a magnet over compass needles, and leave them as they're pictured.
+import icons { Icon }
 import ./controls { Controls }
+import ./gallery { Gallery }
 import ./goal { Goal }
 import ./status { SlideList, Status }
 import ./tabletop { Tabletop }
+
+var shows_gallery = false
 
 view Page() {
   <div class="page dark">
     <header>
       <h1>"The Passing Magnet"</h1>
+      <button class="ghost" aria-label="Puzzles" on.click={@shows_gallery = true}>
+        <Icon name={icons.layout_grid}/><span class="wide-only">"Puzzles"</span>
+      </button>
     </header>
     <main>
       <section class="goal" aria-label="Goal"><Goal/></section>
@@ -18,5 +25,6 @@ view Page() {
         <SlideList/>
       </section>
     </main>
+    if @shows_gallery { <Gallery on.close={@shows_gallery = false}/> }
   </div>
 }

@@ -1,4 +1,5 @@
 // How a needle is read, and how readings are scored.
+import json { Json }
 import ./vector { Vector }
 
 const diagonal = 0.7071067811865476
@@ -36,6 +37,7 @@ pub fn reading(needle: Vector) -> Direction {
 fn closeness(needle: Vector, direction: Direction) -> F64 { needle.dot(direction.heading()) }
 
 pub data Score { matches: Int, total: Int } where 0 <= matches <= total
+pub Score is Json
 
 pub fn Score.is_perfect(self) -> Bool { @matches == @total }
 

@@ -18,4 +18,4 @@ input { width: 100%; height: 1.75rem; min-height: 0 }
 
 .actions { display: flex; flex-wrap: wrap; gap: 0.5rem }
 .actions button { min-height: 2.6rem }
-.actions .primary { flex: 1; background: var(--brass); color: #1c1408 }
+.actions .primary { flex: 1 }

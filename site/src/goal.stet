@@ -1,4 +1,5 @@
 // The picture to match, and how near the table is to it.
+import ./catalog { levels }
 import ./field { Picture }
 import ./session
 
@@ -8,11 +9,20 @@ pub view Goal() {
   <div class="brief">
     <Picture puzzle={puzzle}/>
     <div>
-      <h2>"Match this"</h2>
+      <Title/>
       <p class="muted">"Made in {puzzle.recording.size.with_noun("slide", "slides")}"</p>
       <Tally/>
     </div>
   </div>
+}
+
+view Title() {
+  match session.source {
+    :level(index) => {
+      <p class="muted">"Puzzle {index + 1} of {levels.size}"</p>
+      <h2>{levels[index].title}</h2>
+    }
+  }
 }
 
 view Tally() {

@@ -32,3 +32,10 @@ pub fn notice(tab: BrowserTab) -> Text { tab.texts(css(".message")).join("") }
 pub fn gate_and_aim(tab: BrowserTab) -> List<Text> { tab.texts(css(".setting")) }
 
 pub fn slides_made(tab: BrowserTab) -> List<Text> { tab.texts(css(".slides .used")) }
+
+pub fn title(tab: BrowserTab) -> Text { tab.texts(css(".goal h2")).join("") }
+
+pub fn pick_level(tab: BrowserTab, name: Str) {
+  tab.click("Puzzles")
+  tab.click(css(".tile strong", text: name))
+}

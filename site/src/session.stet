@@ -1,12 +1,23 @@
 // The game that's on the table, and what the player can do to it.
+import storage
 import ./catalog { levels }
 import ./game { Game }
+import ./progress { Progress }
 import ./slide { Slide, tick_seconds }
 
-pub var game = Game(levels[0].puzzle())
+const first_plan = Slide { gate: 6 }
+
+// Where the game on the table came from.
+pub type Source = level(Int)
+
+live saved = storage.slot("progress", Progress {})
+pub live progress = @saved.value
+
+pub var source = Source.level(unsolved_level(from: 0) else 0)
+pub var game = new_game(@source)
 
 // The slide that's being lined up.
-pub var plan = Slide { gate: 6 }
+pub var plan = first_plan
 
 // The game changes on every frame, so each view reads just the part that it draws.
 pub live board = @game.board
@@ -19,7 +30,30 @@ pub live score = @game.score()
 pub live is_solved = @score is some(it) and it.is_perfect()
 pub live can_slide = @game.can_slide() and not @is_solved
 pub live planned_path = @plan.path(@board.studs)
-pub live scuffs_per_slide = levels[0].scuffs_per_slide
+
+pub live scuffs_per_slide = match @source {
+  :level(index) => levels[index].scuffs_per_slide
+}
+
+pub live next_level = unsolved_level(from: if @source is :level(index) { index + 1 } else { 0 })
+
+// The search wraps round, to pick up levels that were skipped.
+fn unsolved_level(from: Int) -> Int? {
+  order = List.filled_by(levels.size, i => (from + i) % levels.size)
+  try order.first_where(index => not @progress.is_solved(levels[index].title))
+}
+
+fn new_game(from: Source) -> Game {
+  match from {
+    :level(index) => Game(levels[index].puzzle())
+  }
+}
+
+pub fn open(next: Source) {
+  @source = next
+  @game = new_game(next)
+  @plan = first_plan
+}
 
 pub fn line_up(slide: Slide) {
   if @can_slide { @plan = slide }
@@ -29,7 +63,16 @@ pub fn launch() {
   if @can_slide { @game.slide(@plan) }
 }
 
-pub fn skip_ahead() { @game.advance(@game.ticks_left) }
+pub fn skip_ahead() { advance(@game.ticks_left) }
+
+fn advance(ticks: Size) {
+  if @phase == :resting { return }
+
+  @game.advance(ticks)
+  if @score is some(earned) and @source is :level(index) {
+    @saved.change(it => it.note(levels[index].title, earned))
+  }
+}
 
 pub fn undo() { rewind(max(0, @slides.size - 1)) }
 
@@ -51,7 +94,7 @@ task keep_time {
     // A hidden tab gets no frames, and the slide should wait there until the player is back.
     ticks_owed += ((now - last_frame) / 1000.0).clamp(0.0, 0.25) / tick_seconds
     last_frame = now
-    @game.advance(Int(ticks_owed))
+    advance(Int(ticks_owed))
     ticks_owed -= ticks_owed.floor()
   }
 }

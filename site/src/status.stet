@@ -51,6 +51,11 @@ pub view Status() {
     if session.phase != :resting {
       <button class="small" on.click={session.skip_ahead()}>"Skip ahead"</button>
     }
+    if session.is_solved and session.next_level is some(index) {
+      <button class="primary" autofocus on.click={session.open(:level(index))}>
+        "Next puzzle"
+      </button>
+    }
   </div>
 }
 

@@ -1,0 +1,24 @@
+h3 { margin: 0.5rem 0 0; color: var(--muted-foreground); font: italic 400 1rem var(--font-heading) }
+
+.tiles { display: grid; grid-template-columns: repeat(4, 1fr); gap: 0.5rem; margin: 0.25rem 0 0 }
+
+.tile {
+  display: grid;
+  grid-template-columns: 100%;
+  gap: 0.1rem;
+  padding: 0.5rem 1rem;
+  border-radius: var(--radius);
+  text-align: center;
+}
+
+.tile:hover, .tile[aria-current="true"] { background: rgb(217 181 108 / 0.12) }
+.tile strong { margin-top: 0.25rem; font: 400 1rem var(--font-heading); white-space: nowrap }
+.tile small { color: var(--muted-foreground) }
+.solved small { color: var(--brass) }
+.solved small::before { content: "★ " }
+.solved span { border-radius: 50%; box-shadow: 0 0 1.1rem rgb(255 194 51 / 0.55) }
+
+@media (width < 44rem) {
+  .tiles { grid-template-columns: 1fr 1fr }
+  .tile { padding-inline: 0.4rem }
+}

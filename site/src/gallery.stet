@@ -1,0 +1,47 @@
+// The dialog in which the player picks a puzzle.
+import ./catalog { Level, levels }
+import ./field { Picture }
+import ./panel { Panel }
+import ./puzzle { max_slides }
+import ./session
+
+pub view Gallery(on.close) {
+  <Panel title="Puzzles" on.close={on.close()}>
+    for count in 1..=max_slides {
+      <h3>"Made in {count.with_noun("slide", "slides")}"</h3>
+      <div class="tiles">
+        for index, level in levels key index {
+          if level.recording.size != count { continue }
+          <Tile
+            index={index}
+            level={level}
+            on.pick={
+              session.open(:level(index))
+              on.close()
+            }
+          />
+        }
+      </div>
+    }
+  </Panel>
+}
+
+view Tile(index: Int, level: Level, on.pick) {
+  live puzzle = level.puzzle()
+  live standing = match session.progress.bests.get(level.title) {
+    some(best) if best.is_perfect() => "Solved"
+    some(best) => "Best: {best.matches} of {best.total}"
+    none => "Not tried"
+  }
+
+  <button
+    class="plain tile"
+    class.solved={session.progress.is_solved(level.title)}
+    aria-current={session.source == :level(index)}
+    on.click={on.pick()}
+  >
+    <span aria-hidden="true"><Picture puzzle={@puzzle}/></span>
+    <strong>"{index + 1}. {level.title}"</strong>
+    <small>{@standing}</small>
+  </button>
+}

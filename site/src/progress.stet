@@ -1,0 +1,23 @@
+// The player's best score on each level, by the level's title.
+import json { Json }
+import ./compass { Score }
+
+pub data Progress { bests: Map<Text, Score> = Map() }
+pub Progress is Json
+
+pub fn Progress.note(edit self, title: Str, score: Score) {
+  claim @bests.get(title) is some(best) and best.matches >= score.matches
+  claim @bests.get(title) == score or @bests.get(title) == old @bests.get(title)
+
+  // A worse try never costs anyone a score that they've earned, on this level or another.
+  claim every level, earned in old @bests {
+    @bests.get(level) is some(best) and best.matches >= earned.matches
+  }
+
+  if @bests.get(title) is some(best) and best.matches >= score.matches { return }
+  @bests[title] = score
+}
+
+pub fn Progress.is_solved(self, title: Str) -> Bool {
+  @bests.get(title) is some(best) and best.is_perfect()
+}
