@@ -4,8 +4,9 @@ import ./scuffs { Scuff, Track }
 import ./session
 import ./svg
 
-live recording = session.puzzle?.recording else []
-live tracks = @recording.map(it => Track(it.path(session.board.studs), session.scuffs_per_slide))
+live tracks =
+  session.recording.map(it => Track(it.path(session.board.studs), session.scuffs_per_slide))
+
 live paths_taken = session.slides.map(it => it.path(session.board.studs))
 
 // A slide that follows the whole of a track wipes it off the glass.

@@ -1,5 +1,5 @@
 import test_tabs { css, open_tab }
-import ./player { gate_and_aim, line_up, notice, play_out, tally }
+import ./player { gate_and_aim, line_up, notice, pick_level, play_out, tally }
 
 with test_tabs
 
@@ -47,4 +47,28 @@ test "a needle that doesn't match is marked with where it should point, but only
   expect tab.count(css(`.miss.southwest[transform="translate(-3.5,-2.5) rotate(-135)"]`)) == 1
   tab.click("Slide")
   expect tab.count(css(".miss")) == 0
+}
+
+test "hints give the gates and then the slides, and last until another puzzle is opened" {
+  set_time_limit(120s)
+  tab = open_tab("/")
+  tab.click("Hint")
+  expect tab.texts(css(".hint")) == ["Hint: start from 7 o'clock"]
+
+  pick_level(tab, "8. Two Comets")
+  expect tab.count(css(".hint")) == 0
+  for _ in 0..3 { tab.click("Hint") }
+  expect tab.texts(css(".hint"))
+    == ["Hint: 3 o'clock, 15° left, gentle, counterclockwise", "Hint: start from 9 o'clock"]
+
+  tab.click("Hint")
+  play_out(tab)
+  tab.click("Start over")
+  expect tab.texts(css(".hint"))[1] == "Hint: 9 o'clock, 20° right, gentle, clockwise"
+  expect tab.is_disabled("Hint") and tab.count(css(".scuff")) == 6
+
+  // The first slide wipes off its own three scuffs.
+  line_up(tab, 3, -3, spin: "Counterclockwise")
+  play_out(tab)
+  expect tab.count(css(".scuff")) == 3 and notice(tab).starts_with("You have 2 slides left.")
 }

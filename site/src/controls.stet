@@ -14,6 +14,9 @@ pub view Controls() {
     <button disabled={session.slides.is_empty()} on.click={session.start_over()}>
       "Start over"
     </button>
+    if session.puzzle is not none {
+      <button disabled={not session.has_hint} on.click={session.take_hint()}>"Hint"</button>
+    }
   </div>
 }
 

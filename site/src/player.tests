@@ -31,7 +31,7 @@ pub fn notice(tab: BrowserTab) -> Text { tab.texts(css(".message")).join("") }
 
 pub fn gate_and_aim(tab: BrowserTab) -> List<Text> { tab.texts(css(".setting")) }
 
-pub fn slides_made(tab: BrowserTab) -> List<Text> { tab.texts(css(".slides .used")) }
+pub fn slides_made(tab: BrowserTab) -> List<Text> { tab.texts(css(".slides .used span")) }
 
 pub fn title(tab: BrowserTab) -> Text { tab.texts(css(".goal h2")).join("") }
 

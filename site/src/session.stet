@@ -18,10 +18,12 @@ pub var game = new_game(@source)
 
 // The slide that's being lined up.
 pub var plan = first_plan
+pub var hints_taken = 0
 
 // The game changes on every frame, so each view reads just the part that it draws.
 pub live board = @game.board
 pub live puzzle = @game.puzzle
+pub live recording = @puzzle?.recording else []
 pub live slides = @game.slides
 pub live frame = @game.frame()
 pub live phase = @game.phase()
@@ -29,6 +31,7 @@ pub live ticks_glided = @game.ticks_glided()
 pub live score = @game.score()
 pub live is_solved = @score is some(it) and it.is_perfect()
 pub live can_slide = @game.can_slide() and not @is_solved
+pub live has_hint = not @is_solved and @hints_taken < 2 * @recording.size
 pub live planned_path = @plan.path(@board.studs)
 
 pub live scuffs_per_slide = match @source {
@@ -53,6 +56,11 @@ pub fn open(next: Source) {
   @source = next
   @game = new_game(next)
   @plan = first_plan
+  @hints_taken = 0
+}
+
+pub fn take_hint() {
+  if @has_hint { @hints_taken += 1 }
 }
 
 pub fn line_up(slide: Slide) {

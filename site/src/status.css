@@ -35,3 +35,4 @@
 
 .slides li.used { color: var(--ivory) }
 .slides li.used::before { background: var(--brass); color: #1c1408 }
+.hint { color: var(--brass) }

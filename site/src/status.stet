@@ -3,7 +3,7 @@ import ./clues
 import ./puzzle { max_slides }
 import ./session
 import ./slide { ticks_per_second }
-import ./wording { slide_text }
+import ./wording { hint_text, slide_text }
 
 live message = match session.phase {
   :gliding => "The magnet is on the glass."
@@ -60,10 +60,15 @@ pub view Status() {
 }
 
 pub view SlideList() {
-  <ol class="slides" aria-label="Slides made">
+  <ol class="slides" aria-label="Slides made" aria-live="polite">
     for i in 0..max_slides {
       <li class.used={i < session.slides.size}>
-        if session.slides.get(i) is some(made) { {slide_text(made)} } else { "Not used" }
+        <div>
+          if session.slides.get(i) is some(made) { <span>{slide_text(made)}</span> } else { "Not used" }
+          if hint_text(session.recording, i, session.hints_taken) is some(hint) {
+            <div class="hint">"Hint: {hint}"</div>
+          }
+        </div>
       </li>
     }
   </ol>

@@ -11,3 +11,11 @@ pub fn aim_text(aim: Aim) -> Text {
 pub fn slide_text(it: Slide) -> Text {
   "{gate_text(it.gate)}, {aim_text(it.aim)}, {it.pace.name}, {it.spin.name}"
 }
+
+// What the hints taken so far say about one recorded slide. They give away each slide's gate, which
+// tells the order, before they give away any slide in full.
+pub fn hint_text(recording: [Slide], index: Int, hints_taken: Int) -> Text? {
+  recorded = try recording.get(index)
+  if hints_taken > recording.size + index { return slide_text(recorded) }
+  if hints_taken > index { "start from {gate_text(recorded.gate)}" } else { none }
+}
