@@ -3,6 +3,19 @@
 h2 { margin: 0; font: 400 1.45rem/1.15 var(--font-heading) }
 p { margin: 0.2rem 0; font-size: 0.85rem }
 
+label { margin-top: 0.75rem }
+
+.blank {
+  display: grid;
+  place-content: center;
+  aspect-ratio: 1;
+  margin: 0;
+  padding: 1.5rem;
+  border: 2px dashed var(--hairline);
+  border-radius: 50%;
+  text-align: center;
+}
+
 .tally { margin-top: 0.9rem }
 .tally strong { display: block; font: 400 3.2rem/1 var(--font-heading); font-variant-numeric: lining-nums }
 .tally.perfect { color: var(--brass) }

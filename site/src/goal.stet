@@ -1,35 +1,49 @@
-// The picture to match, and how near the table is to it.
+// The picture to match, and how near the table is to it. In free play, it's the picture being made.
+import ./board { Layout }
 import ./catalog { levels }
 import ./field { Picture }
+import ./puzzle { Puzzle }
 import ./session
+import ./sharing
 
 pub view Goal() {
-  puzzle = session.puzzle else return
-
   <div class="brief">
-    <Picture puzzle={puzzle}/>
-    <div>
-      <Title/>
-      <p class="muted">"Made in {puzzle.recording.size.with_noun("slide", "slides")}"</p>
-      <Tally/>
-    </div>
+    if session.puzzle is some(puzzle) { <Challenge puzzle={puzzle}/> } else { <FreePlay/> }
   </div>
 }
 
-view Title() {
-  match session.source {
-    :level(index) => {
+view Challenge(puzzle: Puzzle) {
+  <Picture puzzle={puzzle}/>
+  <div>
+    if session.source is :level(index) {
       <p class="muted">"Puzzle {index + 1} of {levels.size}"</p>
       <h2>{levels[index].title}</h2>
+    } else {
+      <h2>"A friend's puzzle"</h2>
     }
-  }
+    <p class="muted">"Made in {puzzle.recording.size.with_noun("slide", "slides")}"</p>
+    <p class="tally" class.perfect={session.is_solved}>
+      <strong>
+        if session.score is some(score) { "{score.matches}" } else { "–" }
+      </strong>
+      " of {puzzle.picture.size} match"
+    </p>
+  </div>
 }
 
-view Tally() {
-  <p class="tally" class.perfect={session.is_solved}>
-    <strong>
-      if session.score is some(score) { "{score.matches}" } else { "–" }
-    </strong>
-    " of {session.board.pivots.size} match"
-  </p>
+view FreePlay() {
+  if sharing.draft is some(puzzle) {
+    <Picture puzzle={puzzle}/>
+  } else {
+    <p class="blank muted">"Your pattern will be pictured here."</p>
+  }
+  <div>
+    <h2>"Free play"</h2>
+    <label>
+      "Table"
+      <select value={session.board.layout} on.change={session.open(:free(value))}>
+        for layout in Layout.all { <option value={layout.name}>{layout.title}</option> }
+      </select>
+    </label>
+  </div>
 }

@@ -1,19 +1,24 @@
 // The game that's on the table, and what the player can do to it.
+import router
 import storage
+import widgets/toasts
+import ./board { Board, Layout }
 import ./catalog { levels }
+import ./code
 import ./game { Game }
 import ./progress { Progress }
+import ./puzzle { Puzzle }
 import ./slide { Slide, tick_seconds }
 
 const first_plan = Slide { gate: 6 }
 
 // Where the game on the table came from.
-pub type Source = level(Int)
+pub type Source = level(Int) | link(Puzzle) | free(Layout)
 
 live saved = storage.slot("progress", Progress {})
 pub live progress = @saved.value
 
-pub var source = Source.level(unsolved_level(from: 0) else 0)
+pub var source = first_source()
 pub var game = new_game(@source)
 
 // The slide that's being lined up.
@@ -34,8 +39,10 @@ pub live can_slide = @game.can_slide() and not @is_solved
 pub live has_hint = not @is_solved and @hints_taken < 2 * @recording.size
 pub live planned_path = @plan.path(@board.studs)
 
-pub live scuffs_per_slide = match @source {
-  :level(index) => levels[index].scuffs_per_slide
+pub live scuffs_per_slide = if @source is :level(index) {
+  levels[index].scuffs_per_slide
+} else {
+  4
 }
 
 pub live next_level = unsolved_level(from: if @source is :level(index) { index + 1 } else { 0 })
@@ -46,13 +53,29 @@ fn unsolved_level(from: Int) -> Int? {
   try order.first_where(index => not @progress.is_solved(levels[index].title))
 }
 
+fn first_source() -> Source {
+  if code.decode(router.query("puzzle") else "") is some(shared) { return :link(shared) }
+  :level(unsolved_level(from: 0) else 0)
+}
+
+task explain_broken_link {
+  if router.query("puzzle") is not none and @source is not :link(_) {
+    toasts.show("That link has no puzzle in it, so here's one of ours.", kind: :warning)
+  }
+}
+
 fn new_game(from: Source) -> Game {
   match from {
     :level(index) => Game(levels[index].puzzle())
+    :link(shared) => Game(shared)
+    :free(layout) => Game.free(Board(layout))
   }
 }
 
 pub fn open(next: Source) {
+  // A reload shouldn't bring back a link's puzzle once the player has moved on.
+  if router.query("puzzle") is not none { router.replace("/") }
+
   @source = next
   @game = new_game(next)
   @plan = first_plan

@@ -2,13 +2,20 @@
 import ./clues
 import ./puzzle { max_slides }
 import ./session
+import ./sharing
 import ./slide { ticks_per_second }
 import ./wording { hint_text, slide_text }
 
 live message = match session.phase {
   :gliding => "The magnet is on the glass."
   :settling => "The needles are settling."
-  :resting => advice()
+  :resting => if session.puzzle is none { free_play_advice() } else { advice() }
+}
+
+fn free_play_advice() -> Text {
+  if sharing.draft is not none { return "That's a puzzle now. Send its link to a friend." }
+  if session.slides.is_empty() { return "Make a pattern of your own, in up to three slides." }
+  "The needles settled back as they began. Undo, and try another slide."
 }
 
 fn advice() -> Text {
@@ -64,7 +71,11 @@ pub view SlideList() {
     for i in 0..max_slides {
       <li class.used={i < session.slides.size}>
         <div>
-          if session.slides.get(i) is some(made) { <span>{slide_text(made)}</span> } else { "Not used" }
+          if session.slides.get(i) is some(made) {
+            <span>{slide_text(made)}</span>
+          } else {
+            "Not used"
+          }
           if hint_text(session.recording, i, session.hints_taken) is some(hint) {
             <div class="hint">"Hint: {hint}"</div>
           }

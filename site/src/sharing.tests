@@ -1,0 +1,40 @@
+import test_tabs { css, open_tab }
+import ./player { line_up, notice, play_out, title }
+
+with test_tabs
+
+test "a friend who opens the link can win with the same slides" {
+  tab = open_tab("/")
+  tab.click("Free play")
+  tab.type("Table", "Rings")
+  expect not tab.is_visible("Copy link") and not tab.is_visible("Hint")
+  line_up(tab, 3, -3)
+  play_out(tab)
+  line_up(tab, 1, 2, pace: "Brisk", spin: "Counterclockwise")
+  tab.click("Slide")
+  expect not tab.is_visible("Copy link")
+  tab.click("Skip ahead")
+  tab.click("Copy link")
+
+  // These are (7 * 12 + 2) * 4, and (12 * 12 + 0) * 4 + 3.
+  expect tab.value("Link to your puzzle").ends_with("/?puzzle=rings-344-579")
+  expect tab.copied() == tab.value("Link to your puzzle")
+
+  friend = open_tab("/?puzzle=rings-344-579", browser: "friend")
+  expect title(friend) == "A friend's puzzle" and friend.is_visible("Made in 2 slides")
+  line_up(friend, 3, -3)
+  play_out(friend)
+  line_up(friend, 1, 2, pace: "Brisk", spin: "Counterclockwise")
+  play_out(friend)
+  expect notice(friend) == "Every needle matches, in 2 slides!"
+
+  friend.click("Next puzzle")
+  friend.reload()
+  expect title(friend) == "First Pass"
+}
+
+test "a broken link says so, and opens a level" {
+  tab = open_tab("/?puzzle=rings-5000")
+  expect tab.is_visible("That link has no puzzle in it, so here's one of ours.")
+  expect title(tab) == "First Pass"
+}
