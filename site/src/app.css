@@ -24,5 +24,7 @@ main {
 
 @media (width < 52rem) {
   .page { padding-inline: 0.625rem }
+  .tool { padding-inline: 0.5rem }
+  .tool span { display: none }
   main { grid-template: "goal" "stage" "play" / minmax(0, 34rem); gap: 0.625rem }
 }

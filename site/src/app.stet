@@ -4,29 +4,19 @@ import widgets/toasts
 import ./controls { Controls }
 import ./gallery { Gallery }
 import ./goal { Goal }
+import ./help { Help }
+import ./keys
 import ./session
 import ./sharing { ShareLink }
 import ./status { SlideList, Status }
 import ./tabletop { Tabletop }
 
 var shows_gallery = false
+var shows_help = false
 
 view Page() {
-  <div class="page dark">
-    <header>
-      <h1>"The Passing Magnet"</h1>
-      <button class="ghost" aria-label="Puzzles" on.click={@shows_gallery = true}>
-        <Icon name={icons.layout_grid}/><span class="wide-only">"Puzzles"</span>
-      </button>
-      <button
-        class="ghost"
-        aria-label="Free play"
-        disabled={session.source is :free(_)}
-        on.click={session.open(:free(session.board.layout))}
-      >
-        <Icon name={icons.sparkles}/><span class="wide-only">"Free play"</span>
-      </button>
-    </header>
+  <div class="page dark" on.keydown={keys.press(event)}>
+    <Masthead/>
     <main>
       <section class="goal" aria-label="Goal"><Goal/></section>
       <div class="stage"><Tabletop/></div>
@@ -38,6 +28,29 @@ view Page() {
       </section>
     </main>
     if @shows_gallery { <Gallery on.close={@shows_gallery = false}/> }
+    if @shows_help { <Help on.close={@shows_help = false}/> }
     <toasts.ToastList/>
   </div>
+}
+
+view Masthead() {
+  <header>
+    <h1>"The Passing Magnet"</h1>
+    <Tool label="Puzzles" on.click={@shows_gallery = true}><Icon name={icons.layout_grid}/></Tool>
+    <Tool
+      label="Free play"
+      disabled={session.source is :free(_)}
+      on.click={session.open(:free(session.board.layout))}
+    >
+      <Icon name={icons.sparkles}/>
+    </Tool>
+    <Tool label="How to play" on.click={@shows_help = true}>
+      <Icon name={icons.circle_question_mark}/>
+    </Tool>
+  </header>
+}
+
+// A button in the masthead. A phone has room only for its icon.
+view Tool(label: Str, children: view(), ...button) {
+  <button class="ghost tool" aria-label={label} ...>children()<span>{label}</span></button>
 }

@@ -24,5 +24,6 @@
 .iron { fill: #7d868e; stroke: #c3cad0; stroke-width: 0.035 }
 .bolt { fill: #3a4148 }
 
+.rose { display: block; width: 9rem; margin: 0 auto 0.5rem }
 .picture { display: block; width: 100% }
 .plate { fill: #0b171f; stroke: var(--brass); stroke-width: 0.07 }

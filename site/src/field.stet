@@ -25,6 +25,15 @@ pub view Picture(puzzle: Puzzle) {
   </svg>
 }
 
+// A key to the colors of the eight directions.
+pub view Rose() {
+  <svg class="rose" viewBox="-1.1 -1.1 2.2 2.2" role="img" aria-label="The eight directions">
+    for direction in Direction.all {
+      <Needle pivot={direction.heading() * 0.6} heading={direction.heading()}/>
+    }
+  </svg>
+}
+
 // Rings a needle that doesn't match, with a dot where it should point.
 pub view Miss(pivot: Vector, wanted: Direction) {
   <g class="miss {wanted.name}" transform="{svg.move_to(pivot)} {svg.turn_to(wanted.heading())}">
