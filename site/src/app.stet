@@ -1,6 +1,7 @@
 // The Passing Magnet: slide a magnet over compass needles, and leave them as they're pictured.
 import icons { Icon }
 import widgets/toasts
+import ./chimes
 import ./controls { Controls }
 import ./gallery { Gallery }
 import ./goal { Goal }
@@ -46,6 +47,9 @@ view Masthead() {
     </Tool>
     <Tool label="How to play" on.click={@shows_help = true}>
       <Icon name={icons.circle_question_mark}/>
+    </Tool>
+    <Tool label="Sound" aria-pressed={chimes.is_on} on.click={chimes.toggle()}>
+      <Icon name={if chimes.is_on { icons.volume_2 } else { icons.volume_x }}/>
     </Tool>
   </header>
 }

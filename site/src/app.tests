@@ -83,3 +83,16 @@ test "a slide that's undone halfway leaves no trace" {
   solve_first_puzzle(tab)
   expect tally(tab) == "59 of 59 match"
 }
+
+test "sound is off until it's asked for, and a slide plays out with it on" {
+  tab = open_tab("/")
+  expect tab.attribute("Sound", "aria-pressed") == "false"
+  tab.click("Sound")
+  expect tab.attribute("Sound", "aria-pressed") == "true"
+  line_up(tab, 7, -3)
+  tab.click("Slide")
+  wait(1s)
+  tab.click("Skip ahead")
+  wait(1s)
+  expect tally(tab) == "59 of 59 match"
+}
