@@ -26,7 +26,7 @@ test "the right course with the wrong spin gets advice that works" {
   tab = open_tab("/")
   line_up(tab, 7, -3, spin: "Counterclockwise")
   play_out(tab)
-  expect notice(tab) == "You've covered every scuff. Undo, and try the other spin."
+  expect notice(tab) == "That was the right course. Undo, and try the other spin."
   expect tally(tab) == "{59 - tab.count(css(".miss"))} of 59 match"
 
   // Undo lines up the slide that it takes back.
@@ -70,5 +70,13 @@ test "hints give the gates and then the slides, and last until another puzzle is
   // The first slide wipes off its own three scuffs.
   line_up(tab, 3, -3, spin: "Counterclockwise")
   play_out(tab)
-  expect tab.count(css(".scuff")) == 3 and notice(tab).starts_with("You have 2 slides left.")
+  expect tab.count(css(".scuff")) == 3 and notice(tab).starts_with("So far, that's just how")
+
+  line_up(tab, 9, 4, spin: "Counterclockwise")
+  play_out(tab)
+  expect notice(tab).starts_with("Slide 2 followed a track, but with the wrong spin")
+  tab.click("Undo")
+  tab.click("Brisk")
+  play_out(tab)
+  expect notice(tab).starts_with("Slide 2 wasn't one of those")
 }

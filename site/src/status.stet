@@ -1,5 +1,6 @@
 // Says what's happening on the table, and lists the slides so far.
 import ./clues
+import ./coaching { standing }
 import ./puzzle { max_slides }
 import ./session
 import ./sharing
@@ -24,15 +25,17 @@ fn advice() -> Text {
     return "Every needle matches, in {used.with_noun("slide", "slides")}!"
   }
 
-  if clues.tracks_left.is_empty() {
-    if used == 1 {
-      return "You've covered every scuff. Undo, and try the other spin."
-    }
-
-    return "You've covered every scuff. Go back, and try other spins or another order."
+  match standing(session.slides, session.recording) {
+    :on_course => aiming_advice()
+    :wrong_spin_or_order(1) if used == 1 and session.recording.size == 1 =>
+      "That was the right course. Undo, and try the other spin."
+    :wrong_spin_or_order(number) => "Slide {number} followed a track, but with the wrong spin or out of turn. Take it back, and try again."
+    :off_the_tracks(_) if used == max_slides => "That's all three slides. Undo one, or start over."
+    :off_the_tracks(number) => "Slide {number} wasn't one of those that made the picture. Take it back, or find your own way."
   }
+}
 
-  if used == max_slides { return "That's all three slides. Undo one, or start over." }
+fn aiming_advice() -> Text {
   if clues.is_on_track {
     return "That course fits the scuffs. Pick a spin, and slide!"
   }
@@ -41,12 +44,12 @@ fn advice() -> Text {
     return "That follows part of a track. Try the other pace, or another aim or gate."
   }
 
-  if used == 0 {
-    return "The magnet that made this picture left white scuffs on the glass. "
-      + "Pick a numbered gate, then drag on the glass to aim along them."
+  if not session.slides.is_empty() {
+    return "So far, that's just how the picture was made. Now find the next track."
   }
 
-  "You have {(max_slides - used).with_noun("slide", "slides")} left. The ringed needles don't match yet."
+  "Match the picture. The magnet that made it left white scuffs, "
+    + "so pick a numbered gate and drag on the glass to follow them."
 }
 
 pub view Status() {
