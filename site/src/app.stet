@@ -23,8 +23,8 @@ view Page() {
       <div class="stage"><Tabletop/></div>
       <section class="play stack" aria-label="Your slides" tabindex="-1">
         <Status/>
-        <ShareLink/>
         <Controls/>
+        <ShareLink/>
         <SlideList/>
       </section>
     </main>

@@ -96,3 +96,11 @@ test "sound is off until it's asked for, and a slide plays out with it on" {
   wait(1s)
   expect tally(tab) == "59 of 59 match"
 }
+
+test "the page fits a phone, with the Slide button in view" {
+  tab = open_tab("/")
+  tab.resize(360, 740)
+  expect not tab.overflows_horizontally(css("html"))
+  box = tab.bounding_box("Slide")
+  expect box.y + box.height <= 740.0
+}

@@ -19,7 +19,7 @@ pub const levels: List<Level> = [
     recording: [Slide { gate: 7, aim: -3, pace: :gentle, spin: :clockwise }],
   },
   Level {
-    title: "Half Moon",
+    title: "Millrace",
     layout: :rings,
     scuffs_per_slide: 4,
     recording: [Slide { gate: 6, aim: 3, pace: :gentle, spin: :clockwise }],

@@ -19,3 +19,8 @@ input { width: 100%; height: 1.75rem; min-height: 0 }
 .actions { display: flex; flex-wrap: wrap; gap: 0.5rem }
 .actions button { min-height: 2.6rem }
 .actions .primary { flex: 1 }
+
+/* On a phone, the buttons stay in reach while the table is in view. */
+@media (width < 52rem) {
+  .actions { position: sticky; bottom: 0; padding-block: 0.4rem; background: #090e13 }
+}

@@ -43,7 +43,7 @@ test "the best score outlasts a worse try and a reload" {
   play_out(tab)
   tab.reload()
   expect standings(tab)[..2] == ["Solved", "Not tried"]
-  expect title(tab) == "Half Moon"
+  expect title(tab) == "Millrace"
 }
 
 test "picking a puzzle in the middle of a slide abandons it, unscored" {

@@ -1,4 +1,10 @@
-.brief { display: grid; grid-template-columns: minmax(0, 1fr) 8rem; align-items: center; gap: 1rem }
+/* On a short screen the picture gives way, so that the controls still fit. */
+.brief {
+  display: grid;
+  grid-template-columns: minmax(0, max(10rem, 100dvh - 31.5rem)) minmax(8rem, 1fr);
+  align-items: center;
+  gap: 1rem;
+}
 
 h2 { margin: 0; font: 400 1.45rem/1.15 var(--font-heading) }
 p { margin: 0.2rem 0; font-size: 0.85rem }

@@ -11,6 +11,7 @@ pub view Tabletop() {
   <svg
     class="tabletop"
     class.ready={session.can_slide}
+    class.solved={session.is_solved}
     viewBox="{-span / 2.0} {-span / 2.0} {span} {span}"
     role="img"
     aria-label="A glass table with {session.board.pivots.size} compass needles"
