@@ -7,7 +7,11 @@ import ./slide { Slide }
 // A best score is saved under the level's title.
 pub data Level { title: Text, layout: Layout, scuffs_per_slide: Size, recording: Recording }
 
-pub fn Level.puzzle(self) -> Puzzle {
+// The slides are played as the page is built, since playing them all takes a browser about a
+// second.
+pub const puzzles: List<Puzzle> = levels.map(level => level.puzzle())
+
+fn Level.puzzle(self) -> Puzzle {
   Puzzle.record(Board(@layout), @recording) else panic("the level's slides turn no needle")
 }
 

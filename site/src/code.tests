@@ -1,7 +1,7 @@
-import ./catalog { levels }
+import ./catalog { puzzles }
 
 test "a puzzle survives its code" {
-  puzzle = levels[each(0, 6, 11)].puzzle()
+  puzzle = puzzles[each(0, 6, 11)]
   expect decode(encode(puzzle)) == puzzle
 }
 

@@ -1,5 +1,5 @@
 // The dialog in which the player picks a puzzle.
-import ./catalog { Level, levels }
+import ./catalog { Level, levels, puzzles }
 import ./field { Picture }
 import ./panel { Panel }
 import ./puzzle { max_slides }
@@ -27,7 +27,6 @@ pub view Gallery(on.close) {
 }
 
 view Tile(index: Int, level: Level, on.pick) {
-  live puzzle = level.puzzle()
   live standing = match session.progress.bests.get(level.title) {
     some(best) if best.is_perfect() => "Solved"
     some(best) => "Best: {best.matches} of {best.total}"
@@ -40,7 +39,7 @@ view Tile(index: Int, level: Level, on.pick) {
     aria-current={session.source == :level(index)}
     on.click={on.pick()}
   >
-    <span aria-hidden="true"><Picture puzzle={@puzzle}/></span>
+    <span aria-hidden="true"><Picture puzzle={puzzles[index]}/></span>
     <strong>"{index + 1}. {level.title}"</strong>
     <small>{@standing}</small>
   </button>

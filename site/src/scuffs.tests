@@ -1,4 +1,4 @@
-import ./catalog { levels }
+import ./catalog { levels, puzzles }
 import ./slide { Pace, Slide }
 
 test "a path that crosses a scuff, or runs against it, doesn't follow it" {
@@ -10,8 +10,8 @@ test "a path that crosses a scuff, or runs against it, doesn't follow it" {
 }
 
 test "a recorded slide's scuffs are enough to tell its gate, aim and pace" {
-  level = levels[each(0..levels.size)]
-  puzzle = level.puzzle()
+  index = each(0..levels.size)
+  (level, puzzle) = (levels[index], puzzles[index])
   for recorded in puzzle.recording {
     track = Track(recorded.path(puzzle.board.studs), level.scuffs_per_slide)
     for choice in 0..12 * 21 * 2 {

@@ -3,7 +3,7 @@ import router
 import storage
 import widgets/toasts
 import ./board { Board, Layout }
-import ./catalog { levels }
+import ./catalog { levels, puzzles }
 import ./code
 import ./game { Game }
 import ./progress { Progress }
@@ -66,7 +66,7 @@ task explain_broken_link {
 
 fn new_game(from: Source) -> Game {
   match from {
-    :level(index) => Game(levels[index].puzzle())
+    :level(index) => Game(puzzles[index])
     :link(shared) => Game(shared)
     :free(layout) => Game.free(Board(layout))
   }
