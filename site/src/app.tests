@@ -1,4 +1,4 @@
-import test_tabs { BrowserTab, css, open_tab, wait }
+import test_tabs { css, open_tab, wait }
 import ./player { line_up, notice, play_out, slides_made, solve_first_puzzle, tally }
 
 with test_tabs
@@ -103,4 +103,24 @@ test "the page fits a phone, with the Slide button in view" {
   expect not tab.overflows_horizontally(css("html"))
   box = tab.bounding_box("Slide")
   expect box.y + box.height <= 740.0
+}
+
+test "each needle is drawn pointing the way that it's read" {
+  tab = open_tab("/")
+  expect tab.count(css(`.picture .needle.north[transform$="rotate(0)"]`)) == 4
+  expect tab.count(css(`.picture .needle.southeast[transform$="rotate(135)"]`)) == 13
+
+  // The first needle of the second row is pictured pointing southwest.
+  solve_first_puzzle(tab)
+  transform =
+    tab.attribute(css(`.tabletop .needle[transform^="translate(-3.5,-2.5)"]`), "transform")
+  degrees = (transform else "").cut_last('(').1?.strip_suffix(")")?.to_float()
+  expect degrees is some(turn) and turn.is_near(-135.0, 22.5)
+}
+
+test "clicking about at random breaks nothing" {
+  set_time_limit(120s)
+  tab = open_tab("/")
+  tab.set_frame_rate(4)
+  tab.run_random_steps(60)
 }

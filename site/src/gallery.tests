@@ -65,3 +65,11 @@ test "saved scores that can't be read are ignored" {
   tab.reload()
   expect title(tab) == "First Pass"
 }
+
+test "a worse try in a second tab doesn't erase a win in the first" {
+  (tab, other) = (open_tab("/"), open_tab("/"))
+  other.click("Slide")
+  solve_first_puzzle(tab)
+  other.click("Skip ahead")
+  expect standings(tab)[0] == "Solved" and standings(other)[0] == "Solved"
+}

@@ -111,6 +111,9 @@ pub fn Game.misses(self) -> List<Int> {
 
 // Where the needles point now.
 pub fn Game.frame(self) -> Frame {
+  // The needles that are judged are the ones on show.
+  claim if @ticks_left == 0 { identical(result, @board.after(@slides)) }
+
   if @ticks_left == 0 { @rest } else { @motion.frames[@tick()] }
 }
 
