@@ -124,3 +124,21 @@ test "clicking about at random breaks nothing" {
   tab.set_frame_rate(4)
   tab.run_random_steps(60)
 }
+
+test "the magnet travels along the dotted course, past a stud that's drawn where it stands" {
+  tab = open_tab("/")
+  tab.set_frame_rate(10)
+  expect tab.attribute(css(".tabletop .stud"), "transform") == "translate(0.5,-0.5)"
+  line_up(tab, 7, -3)
+  course = tab.attribute(css(".course"), "points") else ""
+  places = course.words().list().map(point => "translate({point})")
+  tab.click("Slide")
+  for second in 1..=3 {
+    wait(1s)
+    transform = tab.attribute(css(".magnet"), "transform") else ""
+
+    // There are 60 places to a second, and the drawing may be two frames behind.
+    reached = places.find_where(place => transform.starts_with(place))
+    expect reached is some(tick) and second * 60 - 12 <= tick <= second * 60
+  }
+}
