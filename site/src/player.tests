@@ -1,5 +1,8 @@
 // What the page tests have in common.
 import test_tabs { BrowserTab, css }
+import ./board { Board }
+import ./svg
+import ./vector { Vector }
 
 pub fn line_up(
   tab: BrowserTab,
@@ -38,4 +41,19 @@ pub fn title(tab: BrowserTab) -> Text { tab.texts(css(".goal h2")).join("") }
 pub fn pick_level(tab: BrowserTab, name: Str) {
   tab.click("Puzzles")
   tab.click(css(".tile strong", text: name))
+}
+
+// The way that a shape is turned, going by the "rotate(…)" that ends its transform.
+pub fn heading_drawn(tab: BrowserTab, selector: Str) -> Vector {
+  transform = tab.attribute(css(selector), "transform") else ""
+  degrees = transform.cut_text("rotate(").1?.strip_suffix(")")?.to_float()
+  Vector.toward(degrees else panic("the shape isn't turned"))
+}
+
+// The way that the needle on each of a board's pivots is drawn, in ".tabletop" or ".picture".
+pub fn needles_drawn(tab: BrowserTab, drawing: Str, board: Board) -> List<Vector> {
+  expect tab.count(css("{drawing} .needle")) == board.pivots.size
+  board.pivots.map(pivot => {
+    heading_drawn(tab, "{drawing} .needle[transform^='{svg.move_to(pivot)}']")
+  })
 }
