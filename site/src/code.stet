@@ -25,9 +25,11 @@ pub fn decode(code: Str) -> Puzzle? {
 
 fn number_of(it: Slide) -> SlideNumber {
   // Links that have been sent rely on these very numbers.
-  claim result == 48 * (it.aim + 10) + 4 * (it.gate - 1)
-    + (if it.pace == :brisk { 2 } else { 0 })
-    + (if it.spin == :counterclockwise { 1 } else { 0 })
+  claim result
+    == 48 * (it.aim + 10)
+      + 4 * (it.gate - 1)
+      + (if it.pace == :brisk { 2 } else { 0 })
+      + (if it.spin == :counterclockwise { 1 } else { 0 })
 
   (((it.aim + max_aim) * 12 + it.gate - 1) * 2 + Int(it.pace)) * 2 + Int(it.spin)
 }

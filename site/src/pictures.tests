@@ -3,11 +3,15 @@
 // These were copied from the program as it first landed. If one of them fails, then links that
 // people have sent would open another picture, and saved scores would be for another puzzle. So
 // mend the change, and not the picture.
+import codec
+import sha256 { Sha256 }
 import test_tabs { open_tab }
+import ./board { Board, Layout }
 import ./catalog { levels, puzzles }
 import ./code
 import ./compass { Direction, reading }
 import ./player { needles_drawn }
+import ./slide { Pace, Slide, Spin }
 
 const level_pictures: List<(Text, Text)> = [
   ("First Pass", "↗↘→→↘↘↙↖↙←↖↓↘↘↓↑↓↗↗↘→↘↓↑↓↑↙←↙↓↑↘↗→↘→↘↓↖↙↖←←←↙↘↗↘→→→→↘↖←←←←←"),
@@ -33,6 +37,16 @@ const link_pictures: List<(Text, Text)> = [
   ("sunflower-14-651-262", "↑←↗↓↙↖↙↗↘←→↙↓↘→←↖↖→↘→↘↑↘←↙↘↘←↘↑→→↗↓↖→←↙↘↘↙→↑↘↗↑↘←↗"),
 ]
 
+// A hash of what each of the 1,008 possible first slides leaves on a table.
+table fingerprint(layout: Layout) -> Str {
+  :furrows   => "95bceeee07745171"
+  :rings     => "082495bafb69d5ce"
+  :honeycomb => "09cc47b45723e5a4"
+  :shoal     => "724489396072a892"
+  :basket    => "f036c9202eef87e0"
+  :sunflower => "214757f5fd2785b6"
+}
+
 fn arrows(picture: [Direction]) -> Text {
   picture.map(it => ["↑", "↗", "→", "↘", "↓", "↙", "←", "↖"][Int(it)]).join("")
 }
@@ -56,4 +70,32 @@ test "the page draws an old link's picture, needle by needle" with test_tabs {
   puzzle = code.decode(link) else panic("the link is broken")
   tab = open_tab("/?puzzle={link}")
   expect arrows(needles_drawn(tab, ".picture", puzzle.board).map(reading)) == picture
+}
+
+fn every_slide() -> List<Slide> {
+  var slides = List<Slide>()
+  for gate in 1..=12 {
+    for aim in -10..=10 {
+      for pace in Pace.all {
+        for spin in Spin.all { slides.push(Slide { gate, aim, pace, spin }) }
+      }
+    }
+  }
+
+  slides
+}
+
+// A few links could miss a change to a rare case. This takes in every bit of each needle, since a
+// second slide could magnify the least difference.
+test "every first slide, on every table, leaves the needles just as it always has" {
+  set_time_limit(10m)
+  board = Board(each(Layout.all))
+  var hash = Sha256()
+  for it in every_slide() {
+    for needle in board.after([it]) {
+      hash.add("{needle.x.bits()},{needle.y.bits()},{reading(needle).name};")
+    }
+  }
+
+  expect codec.hex(hash.digest()[..8]) == fingerprint(board.layout)
 }
