@@ -1,5 +1,8 @@
 import test_tabs { css, open_tab, wait }
-import ./player { line_up, notice, play_out, slides_made, solve_first_puzzle, tally }
+import ./board { Board }
+import ./needles { swing }
+import ./player { line_up, needles_drawn, notice, play_out, slides_made, solve_first_puzzle, tally }
+import ./slide { Slide }
 
 with test_tabs
 
@@ -141,4 +144,26 @@ test "the magnet travels along the dotted course, past a stud that's drawn where
     reached = places.find_where(place => transform.starts_with(place))
     expect reached is some(tick) and second * 60 - 12 <= tick <= second * 60
   }
+}
+
+test "the needles are drawn swinging, under the magnet and after it has left" {
+  board = Board(:furrows)
+  frames = swing(board.pivots, board.opening, Slide { gate: 7, aim: -3 }.course(board.studs))
+  tab = open_tab("/")
+  tab.set_frame_rate(10)
+  line_up(tab, 7, -3)
+  tab.click("Slide")
+  for second in 1..=6 {
+    wait(1s)
+    drawn = needles_drawn(tab, ".tabletop", board)
+
+    // Angles are drawn to a tenth of a degree, and the drawing may be two frames behind.
+    shown = frames.find_where(frame => {
+      List.filled_by(frame.size, i => frame[i].distance(drawn[i])).all(gap => gap < 0.001)
+    })
+
+    expect shown is some(tick) and second * 60 - 12 <= tick <= second * 60
+  }
+
+  expect notice(tab) == "The needles are settling."
 }

@@ -27,6 +27,32 @@ pub type Game {
   // Nothing but the slides decides where the needles come to rest.
   claim identical(@rest, @board.after(@slides))
 
+  // What plays out is the last slide, from where the earlier ones left the needles.
+  claim if @ticks_left > 0 {
+    not @slides.is_empty()
+      and identical(@motion.course, last_course(@board, @slides))
+      and identical(@motion.frames, last_swing(@board, @slides))
+  }
+
+spec fn last_course(board: Board, slides: [Slide]) -> List<Magnet> {
+  require not slides.is_empty()
+
+  slides[slides.size - 1].course(board.studs)
+}
+
+spec fn last_swing(board: Board, slides: [Slide]) -> List<Frame> {
+  require not slides.is_empty()
+
+  swing(board.pivots, board.after(slides[..slides.size - 1]), last_course(board, slides))
+}
+
+// How long ago the slide that's playing out was made.
+spec fn Game.ticks_played(self) -> Int {
+  require @ticks_left > 0
+
+  last_course(@board, @slides).size + 5 * 60 - @ticks_left
+}
+
 pub fn Game.new(puzzle: Puzzle) -> Game {
   claim identical(result.puzzle, some(puzzle)) and result.slides.is_empty() and result.can_slide()
 
@@ -114,21 +140,38 @@ pub fn Game.frame(self) -> Frame {
   // The needles that are judged are the ones on show.
   claim if @ticks_left == 0 { identical(result, @board.after(@slides)) }
 
+  // Until then, each tick shows its own frame of the swing.
+  claim if @ticks_left > 0 {
+    identical(result, last_swing(@board, @slides)[@ticks_played()])
+  }
+
   if @ticks_left == 0 { @rest } else { @motion.frames[@tick()] }
 }
 
 // The magnet, while it's on the glass.
 pub fn Game.magnet(self) -> Magnet? {
+  claim (result is none) == (@ticks_left <= 5 * 60)
+  claim if result is some(magnet) {
+    identical(magnet, last_course(@board, @slides)[@ticks_played()])
+  }
+
   if @ticks_left == 0 { return none }
   try @motion.course.get(@tick())
 }
 
 // How much of its course the magnet has covered, in the slide that's playing out.
 pub fn Game.ticks_glided(self) -> Int {
+  claim if @ticks_left > 0 {
+    result == min(@ticks_played(), last_course(@board, @slides).size)
+  }
+
   if @ticks_left == 0 { 0 } else { min(@tick(), @motion.course.size) }
 }
 
 pub fn Game.phase(self) -> Phase {
+  claim (result == :resting) == (@ticks_left == 0)
+  claim (result == :gliding) == (@ticks_left > 5 * 60)
+
   if @ticks_left == 0 { :resting } else if @magnet() is none { :settling } else { :gliding }
 }
 

@@ -68,3 +68,50 @@ test "free play has no score" {
   game.play(across)
   expect game.score() is none
 }
+
+fn flips(before: Frame, after: Frame) -> Int {
+  List.filled_by(before.size, i => reading(before[i]) != reading(after[i])).count(it => it)
+}
+
+test "no needle jumps, from the start of a slide to the end of its settling" {
+  var game = two_slide_game()
+  for slide in [across, down] {
+    var before = game.frame()
+    game.slide(slide)
+    expect game.frame() == before
+    while game.phase() != :resting {
+      game.advance(1)
+      now = game.frame()
+
+      // That's about 20 degrees in a tick, and a twentieth of one in the last, under the brake.
+      limit = if game.phase() == :resting { 0.001 } else { 0.35 }
+      for i, heading in now { expect heading.distance(before[i]) < limit }
+      before = now
+    }
+  }
+}
+
+test "needles swing as the magnet reaches them, and not before" {
+  var game = two_slide_game()
+  game.slide(across)
+
+  // In a second and a half, it has passed the first two columns.
+  game.advance(90)
+  magnet = game.magnet() else panic("the magnet has left")
+  expect flips(game.board.opening, game.frame()) >= 3
+  for i, heading in game.frame() {
+    if game.board.pivots[i].distance(magnet.position) < 3.5 { continue }
+    expect reading(heading) == reading(game.board.opening[i])
+  }
+}
+
+test "needles go on flipping in each of the three seconds after the magnet has left" {
+  var game = Game.free(Board(:furrows))
+  game.slide(Slide { gate: 7, aim: -3 })
+  while game.phase() == :gliding { game.advance(1) }
+  for _ in 0..3 {
+    before = game.frame()
+    game.advance(60)
+    expect flips(before, game.frame()) > 0
+  }
+}

@@ -40,6 +40,7 @@ pub fn swing(pivots: [Vector], start: Frame, course: [Magnet]) -> List<Frame> {
 
   claim result.size == 1 + course.size + settling_ticks
   claim every frame in result { frame.size == pivots.size }
+  claim identical(result[0], start)
 
   var needles = pivots.map(pivot => Needle { pivot, neighbors: neighbors_of(pivot, pivots) })
   var frames: List<Frame> = [copy start]
