@@ -59,7 +59,12 @@ pub fn Game.new(puzzle: Puzzle) -> Game {
   Game { board: puzzle.board, puzzle, rest: puzzle.board.after([]) }
 }
 
-pub fn Game.free(board: Board) -> Game { Game { board, puzzle: none, rest: board.after([]) } }
+pub fn Game.free(board: Board) -> Game {
+  claim identical(result.board, board) and result.puzzle is none
+  claim result.slides.is_empty() and result.can_slide()
+
+  Game { board, puzzle: none, rest: board.after([]) }
+}
 
 pub fn Game.can_slide(self) -> Bool { @ticks_left == 0 and @slides.size < max_slides }
 
@@ -67,7 +72,7 @@ pub fn Game.can_slide(self) -> Bool { @ticks_left == 0 and @slides.size < max_sl
 pub fn Game.slide(edit self, slide: Slide) -> ignorable Bool {
   claim result == (old @ticks_left == 0 and old @slides.size < 3)
   claim if result { @slides == old @slides + [slide] } else { identical(self, old self) }
-  claim identical(@puzzle, old @puzzle)
+  claim identical(@puzzle, old @puzzle) and identical(@board, old @board)
 
   // The wait is the whole of the magnet's course, and then five seconds more.
   claim if result { @ticks_left == slide.course(@board.studs).size + 5 * 60 }
@@ -84,7 +89,8 @@ pub fn Game.slide(edit self, slide: Slide) -> ignorable Bool {
 
 pub fn Game.advance(edit self, ticks: Size) {
   claim @ticks_left == max(0, old @ticks_left - ticks)
-  claim @slides == old @slides and identical(@puzzle, old @puzzle)
+  claim @slides == old @slides
+  claim identical(@puzzle, old @puzzle) and identical(@board, old @board)
 
   @ticks_left = max(0, @ticks_left - ticks)
 }
@@ -92,7 +98,7 @@ pub fn Game.advance(edit self, ticks: Size) {
 // Takes back every slide after the first `kept`, even one that's still playing out.
 pub fn Game.rewind(edit self, kept: Size) {
   claim @slides == (old @slides)[..min(kept, old @slides.size)]
-  claim identical(@puzzle, old @puzzle)
+  claim identical(@puzzle, old @puzzle) and identical(@board, old @board)
   claim if kept < old @slides.size { @can_slide() } else { identical(self, old self) }
 
   if kept >= @slides.size { return }
@@ -120,14 +126,28 @@ pub fn Game.score(self) -> Score? {
 
 // The needles that the score didn't count.
 pub fn Game.misses(self) -> List<Int> {
-  claim if @ticks_left > 0 { result.is_empty() }
+  claim if @ticks_left > 0 or @puzzle is none { result.is_empty() }
   claim if @ticks_left == 0 and @puzzle is some(puzzle) {
     every i, wanted in puzzle.picture { result.has(i) == (reading(@rest[i]) != wanted) }
   }
 
+  // Each is a needle that exists, and they come in order, so none is listed twice.
+  claim every i in result { 0 <= i < @board.pivots.size }
+  claim every at in 1..result.size { result[at - 1] < result[at] }
+
+  // The rings on the table never disagree with the tally.
+  claim if @score() is some(score) { result.size == score.total - score.matches }
+
   var misses = List<Int>()
   if @ticks_left == 0 and @puzzle is some(puzzle) {
+    spec readings = @rest.map(reading)
     for i, wanted in puzzle.picture {
+      invariant every j: Int {
+        misses.has(j) == (0 <= j < i and reading(@rest[j]) != puzzle.picture[j])
+      }
+
+      invariant misses.size == i - range_list(0, i).count(j => readings[j] == puzzle.picture[j])
+
       if reading(@rest[i]) != wanted { misses.push(i) }
     }
   }
