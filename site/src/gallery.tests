@@ -1,6 +1,7 @@
-import test_tabs { BrowserTab, css, open_tab }
+import test_tabs { BrowserTab, css, open_tab, wait }
 import ./player {
-  line_up, notice, pick_level, play_out, slides_made, solve_first_puzzle, tally, title,
+  gate_and_aim, line_up, notice, pick_level, play_out, slides_made, solve_first_puzzle, tally,
+  title,
 }
 
 with test_tabs
@@ -72,4 +73,60 @@ test "a worse try in a second tab doesn't erase a win in the first" {
   solve_first_puzzle(tab)
   other.click("Skip ahead")
   expect standings(tab)[0] == "Solved" and standings(other)[0] == "Solved"
+}
+
+test "a score is saved once the needles have settled, for its own level alone" {
+  tab = open_tab("/")
+  tab.set_frame_rate(4)
+  pick_level(tab, "2. Millrace")
+  line_up(tab, 6, 3)
+  tab.click("Slide")
+  while tally(tab) == "– of 60 match" {
+    expect tab.stored(:local, "progress") is none
+    wait(250ms)
+  }
+
+  expect tab.stored(:local, "progress") == `{"bests":{"Millrace":{"matches":60,"total":60}}}`
+}
+
+test "a win keeps what another tab has just saved, and the next puzzle skips what's solved" {
+  tab = open_tab("/")
+  elsewhere = `"Millrace":{"matches":60,"total":60},"Stir the Hive":{"matches":53,"total":54}`
+  tab.store(:local, "progress", `{"bests":{` + elsewhere + "}}", is_heard: false)
+  solve_first_puzzle(tab)
+  expect standings(tab)[..4] == ["Solved", "Solved", "Best: 53 of 54", "Not tried"]
+  tab.click("Next puzzle")
+  expect title(tab) == "Stir the Hive"
+}
+
+test "the next puzzle is the one that follows, and after the last it's one that was skipped" {
+  (index, next) = each((1, "Stir the Hive"), (11, "First Pass"))
+  tab = open_tab("/")
+  pick_level(tab, "{index + 1}. {levels[index].title}")
+  for it in levels[index].recording {
+    line_up(tab, it.gate, it.aim, pace: it.pace.label, spin: it.spin.label)
+    play_out(tab)
+  }
+
+  tab.click("Next puzzle")
+  expect title(tab) == next and gate_and_aim(tab) == ["6 o'clock", "straight"]
+}
+
+test "neither a link nor free play earns a score, even with a level's own slide" {
+  // This is First Pass: (7 * 12 + 6) * 4.
+  tab = open_tab("/?puzzle=furrows-360")
+  solve_first_puzzle(tab)
+  expect tally(tab) == "59 of 59 match"
+  tab.click("Free play")
+  solve_first_puzzle(tab)
+  expect tab.stored(:local, "progress") is none
+}
+
+test "if a score can't be saved, the player is told and can play on" {
+  tab = open_tab("/")
+  tab.set_storage_full(true)
+  solve_first_puzzle(tab)
+  expect tab.screen().contains("couldn't be saved")
+  tab.click("Next puzzle")
+  expect title(tab) == "Millrace"
 }
