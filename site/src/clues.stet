@@ -9,8 +9,7 @@ live tracks =
 
 live paths_taken = session.slides.map(it => it.path(session.board.studs))
 
-// A slide that follows the whole of a track wipes it off the glass.
-live tracks_left = @tracks.filter(track => not @paths_taken.any(path => track.is_followed_by(path)))
+live tracks_left = scuffs.tracks_left(@tracks, @paths_taken)
 
 pub live is_on_track = @tracks_left.any(track => track.is_followed_by(session.planned_path))
 pub live is_any_lit = @tracks_left.any(track => track.scuffs.any(scuff => is_lit(scuff)))

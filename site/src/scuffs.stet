@@ -21,6 +21,20 @@ pub fn Track.is_followed_by(self, path: [Vector]) -> Bool {
   @scuffs.all(scuff => scuff.is_followed_by(path))
 }
 
+// Each path wipes off the first track that it follows the whole of. It wipes only one, since a
+// link's puzzle may take the same course twice.
+pub fn tracks_left(tracks: [Track], paths: [List<Vector>]) -> List<Track> {
+  // Nobody who has a recorded slide still to make is left without a track to follow.
+  claim tracks.size - paths.size <= result.size <= tracks.size
+
+  var left: List<Track> = copy tracks
+  for path in paths {
+    if left.find_where(track => track.is_followed_by(path)) is some(at) { _ = left.remove(at) }
+  }
+
+  left
+}
+
 fn scuff_at(path: [Vector], middle: Int) -> Scuff {
   var from = middle, to = middle
   while from > 0 and path[from - 1].distance(path[middle]) < length / 2.0 { from -= 1 }

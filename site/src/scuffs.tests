@@ -1,3 +1,4 @@
+import ./board { Board, Layout }
 import ./catalog { levels, puzzles }
 import ./slide { Pace, Slide }
 
@@ -26,4 +27,29 @@ test "a recorded slide's scuffs are enough to tell its gate, aim and pace" {
       expect track.is_followed_by(path) == (other == recorded)
     }
   }
+}
+
+test "any slide that a link can hold leaves scuffs that can be drawn, and that it follows" {
+  board = Board(each(Layout.all))
+  for gate in 1..=12 {
+    for aim in -10..=10 {
+      for pace in Pace.all {
+        path = Slide { gate, aim, pace }.path(board.studs)
+        track = Track(path, 4)
+        expect track.scuffs.size == 4 and track.is_followed_by(path)
+        expect track.scuffs.all(scuff => scuff.heading().length() > 0.0)
+      }
+    }
+  }
+}
+
+test "a slide wipes off one track that it follows, in any order, and no other" {
+  across = Slide { gate: 9 }.path([])
+  down = Slide { gate: 12 }.path([])
+  other = Slide { gate: 2 }.path([])
+  tracks = [across, down, across].map(path => Track(path, 4))
+  expect tracks_left(tracks, [other]) == tracks
+  expect tracks_left(tracks, [across]) == tracks[1..]
+  expect tracks_left(tracks, [down, down]) == [tracks[0], tracks[2]]
+  expect tracks_left(tracks, [across, across]) == [tracks[1]]
 }

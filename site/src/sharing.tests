@@ -38,3 +38,24 @@ test "a broken link says so, and opens a level" {
   expect tab.is_visible("That link has no puzzle in it, so here's one of ours.")
   expect title(tab) == "First Pass"
 }
+
+test "each of a link's slides leaves four scuffs, which light up and are wiped off" {
+  tab = open_tab("/?puzzle=rings-344-579")
+  expect tab.count(css(".scuff")) == 8 and tab.count(css(".scuff.lit")) == 0
+  expect notice(tab).starts_with("Match the picture.")
+  line_up(tab, 3, -3)
+  expect tab.count(css(".scuff.lit")) == 4
+  play_out(tab)
+  expect tab.count(css(".scuff")) == 4 and tab.count(css(".scuff.lit")) == 0
+}
+
+test "a link that takes one course twice still has a track after its first slide" {
+  tab = open_tab("/?puzzle=rings-344-345")
+  line_up(tab, 3, -3)
+  play_out(tab)
+  expect tab.count(css(".scuff.lit")) == 4
+  expect notice(tab).starts_with("That course fits the scuffs.")
+  tab.click("Counterclockwise")
+  play_out(tab)
+  expect notice(tab) == "Every needle matches, in 2 slides!"
+}
