@@ -57,3 +57,12 @@ test "a second finger is ignored, and an interrupted touch makes no slide" {
   tab.finger_up()
   expect slides_made(tab) == ["3 o'clock, straight, gentle, clockwise"]
 }
+
+test "only the main button aims" {
+  tab = open_tab("/")
+  tab.type("Aim", "4")
+  tab.right_click(css(".tabletop"))
+  expect gate_and_aim(tab) == ["6 o'clock", "20° right"]
+  drag_through(tab, [(0.0, 0.0)])
+  expect gate_and_aim(tab) == ["6 o'clock", "straight"]
+}
