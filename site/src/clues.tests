@@ -1,5 +1,5 @@
 import test_tabs { css, open_tab }
-import ./player { gate_and_aim, line_up, notice, pick_level, play_out, tally }
+import ./player { gate_and_aim, line_up, notice, pick_level, play_out, points_drawn, tally }
 
 with test_tabs
 
@@ -79,4 +79,14 @@ test "hints give the gates and then the slides, and last until another puzzle is
   tab.click("Brisk")
   play_out(tab)
   expect notice(tab).starts_with("Slide 2 wasn't one of those")
+}
+
+test "a scuff is drawn on the recorded course, with an arrow at its end that points onward" {
+  // This slide sets off due east from 9 o'clock, straight at the stud: (10 * 12 + 8) * 4.
+  tab = open_tab("/?puzzle=rings-512")
+  line_up(tab, 9, 0)
+  scuff = points_drawn(tab, ".scuff:first-child polyline.scratch")
+  expect scuff.size > 1 and points_drawn(tab, ".course").join(" ").contains(scuff.join(" "))
+  expect tab.attribute(css(".scuff:first-child path"), "transform")
+    == "translate({scuff[scuff.size - 1]}) rotate(90)"
 }

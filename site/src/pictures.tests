@@ -10,7 +10,7 @@ import ./board { Board, Layout }
 import ./catalog { levels, puzzles }
 import ./code
 import ./compass { Direction, reading }
-import ./player { needles_drawn }
+import ./player { needles_drawn, pick_level }
 import ./slide { Pace, Slide, Spin }
 
 const level_pictures: List<(Text, Text)> = [
@@ -70,6 +70,15 @@ test "the page draws an old link's picture, needle by needle" with test_tabs {
   puzzle = code.decode(link) else panic("the link is broken")
   tab = open_tab("/?puzzle={link}")
   expect arrows(needles_drawn(tab, ".picture", puzzle.board).map(reading)) == picture
+}
+
+test "a level's tile in the gallery shows its picture" with test_tabs {
+  set_time_limit(120s)
+  tab = open_tab("/")
+  pick_level(tab, "7. Heliotrope")
+  tab.click("Puzzles")
+  drawn = needles_drawn(tab, `.tile[aria-current="true"]`, puzzles[6].board)
+  expect arrows(drawn.map(reading)) == level_pictures[6].1
 }
 
 fn every_slide() -> List<Slide> {

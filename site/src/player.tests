@@ -50,10 +50,14 @@ pub fn heading_drawn(tab: BrowserTab, selector: Str) -> Vector {
   Vector.toward(degrees else panic("the shape isn't turned"))
 }
 
-// The way that the needle on each of a board's pivots is drawn, in ".tabletop" or ".picture".
+// The way that the needle on each of a board's pivots is drawn, in a drawing such as ".tabletop".
 pub fn needles_drawn(tab: BrowserTab, drawing: Str, board: Board) -> List<Vector> {
   expect tab.count(css("{drawing} .needle")) == board.pivots.size
   board.pivots.map(pivot => {
     heading_drawn(tab, "{drawing} .needle[transform^='{svg.move_to(pivot)}']")
   })
+}
+
+pub fn points_drawn(tab: BrowserTab, selector: Str) -> List<Text> {
+  (tab.attribute(css(selector), "points") else "").words().list().map(point => "{point}")
 }

@@ -1,12 +1,10 @@
-import test_tabs { BrowserTab, css, open_tab, wait }
-import ./player { gate_and_aim, notice }
+import test_tabs { BrowserTab, open_tab, wait }
+import ./player { gate_and_aim, notice, points_drawn }
 
 with test_tabs
 
 // The wake has a point for each tick that the magnet has glided.
-fn ticks_shown(tab: BrowserTab) -> Int {
-  (tab.attribute(css(".wake"), "points") else "").words().list().size
-}
+fn ticks_shown(tab: BrowserTab) -> Int { points_drawn(tab, ".wake").size }
 
 test "a second is 60 ticks, on a screen that's slower or faster than that" {
   tab = open_tab("/")

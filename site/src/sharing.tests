@@ -1,5 +1,6 @@
 import test_tabs { css, open_tab }
-import ./player { line_up, notice, play_out, title }
+import ./board { Board }
+import ./player { line_up, needles_drawn, notice, play_out, title }
 
 with test_tabs
 
@@ -22,6 +23,8 @@ test "a friend who opens the link can win with the same slides" {
 
   friend = open_tab("/?puzzle=rings-344-579", browser: "friend")
   expect title(friend) == "A friend's puzzle" and friend.is_visible("Made in 2 slides")
+  rings = Board(:rings)
+  expect needles_drawn(friend, ".picture", rings) == needles_drawn(tab, ".picture", rings)
   line_up(friend, 3, -3)
   play_out(friend)
   line_up(friend, 1, 2, pace: "Brisk", spin: "Counterclockwise")
@@ -58,4 +61,17 @@ test "a link that takes one course twice still has a track after its first slide
   tab.click("Counterclockwise")
   play_out(tab)
   expect notice(tab) == "Every needle matches, in 2 slides!"
+}
+
+test "a slide that turns no needle makes no puzzle, in free play or from a link" {
+  tab = open_tab("/")
+  tab.click("Free play")
+  line_up(tab, 2, 10, pace: "Brisk")
+  play_out(tab)
+  expect notice(tab).starts_with("The needles settled back as they began.")
+  expect not tab.is_visible("Copy link")
+
+  // This is the same slide: (20 * 12 + 1) * 4 + 2.
+  friend = open_tab("/?puzzle=furrows-966", browser: "friend")
+  expect friend.is_visible("That link has no puzzle in it, so here's one of ours.")
 }
