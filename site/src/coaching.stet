@@ -9,6 +9,13 @@ pub fn standing(made: [Slide], recording: [Slide]) -> Standing {
   // Nobody is told that they're on course unless the rest of the recording would finish the job.
   claim (result == :on_course) == (made.size <= recording.size and made == recording[..made.size])
 
+  // The slide that's named is the first that differs, so nobody is told to take back a right one.
+  claim if result is :wrong_spin_or_order(number) | :off_the_tracks(number) {
+    1 <= number <= made.size
+      and recording.get(number - 1) != made[number - 1]
+      and every i in 0..number - 1 { recording.get(i) == made[i] }
+  }
+
   for i, it in made {
     if recording.get(i) == it { continue }
     has_track = recording.any(recorded => Slide { ..recorded, spin: it.spin } == it)

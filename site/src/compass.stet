@@ -33,6 +33,9 @@ pub fn reading(needle: Vector) -> Direction {
   best
 }
 
+// A needle that points just as it's pictured is a match, however closeness is measured.
+claim every direction: Direction { reading(direction.heading()) == direction }
+
 // The cosine of the angle between a needle and a direction.
 fn closeness(needle: Vector, direction: Direction) -> F64 { needle.dot(direction.heading()) }
 
