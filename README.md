@@ -34,25 +34,38 @@ These are proved, for calls that return. The files are in site/src.
 | Repeating the recorded slides gives a perfect score. | game.stet |
 | A game has at most three slides. One is accepted exactly when the last has settled and fewer than three are used. | game.stet |
 | After a slide there's no score until the magnet's whole course and 300 more ticks have passed. | game.stet |
+| A slide plays out from where the needles rested. At each tick the game gives that tick's needles and magnet, and the magnet is gone for just the last 300. | game.stet, needles.stet |
 | Where the needles come to rest depends on the slides alone, and not on the frame rate, skipping ahead or undoing. | game.stet |
-| A needle is read as exactly one of eight directions, and no other is closer. A tie goes to the first, clockwise from north. | compass.stet |
-| The score is the number of needles that read as pictured, and is perfect only if they all do. The misses are the rest. | compass.stet, game.stet |
+| A needle is read as exactly one of eight directions, and no other is closer. A tie goes to the first, clockwise from north. Each direction reads as itself. | compass.stet |
+| The score is the number of needles that read as pictured, and is perfect exactly when they all do. | compass.stet, game.stet |
+| The misses are the other needles, each listed once, and nothing else. There are none during a slide or in free play. | game.stet |
 | The magnet never overlaps a stud, and is off the glass within 420 ticks. | slide.stet |
-| Noting a score never lowers a best one. | progress.stet |
+| Noting a score keeps the better of it and the old best, and adds or changes no other level's. A win, and only a win, makes a level solved, and it stays so, provided that its table keeps its number of needles. | progress.stet |
+| Each slide has a fixed number in a link, which reads back as that slide. | code.stet |
+| A slide wipes at most one track of scuffs off the glass. | scuffs.stet |
+| A player is on course exactly while their slides begin the recording. Otherwise the slide that's named is the first that differs. | coaching.stet |
 
-These are only tested:
+The proofs stop at those files. These are only tested:
 
-- The physics: that needles form chains and whirls, that flips spread, and that studs bend the course.
-  The proofs hold whatever the needles do.
-- The eight directions' vectors, and the measure of "closer" that the claim shares with the code.
-- That the page runs 60 ticks a second, which makes the settling period five seconds.
-  **Skip ahead** runs the remaining ticks at once.
-- That a browser computes the same bits as the build, which makes the twelve pictures. A page test
-  wins all twelve.
+- The physics: that needles swing smoothly after the magnet and form chains and whirls, that flips
+  spread after it has left, and that studs bend the course. The proofs hold whatever the needles do.
+- That pictures never change. pictures.tests holds the twelve levels' and six links', needle by needle,
+  and a hash of every bit that each of the 1,008 first slides leaves on each table.
+- What the claims share with the code: the eight directions' vectors, the measures of "closer" and of
+  distance, and the sizes of the magnet and the studs.
+- That the page runs 60 ticks a second on slow and fast screens, which makes the settling period
+  five seconds, and waits while it's hidden. **Skip ahead** runs the remaining ticks at once.
+- That the page's JavaScript gets the same pictures as the build. Page tests win all twelve levels,
+  and read back the six links' pictures, in a simulated browser.
 - That in those twelve, the needles have really stopped, no recorded slide can be left out, and the
-  scuffs fit just one gate, aim and pace. A puzzle from free play can always be won, but has none of
-  these promises. A needle that's still creeping when the period ends is held, and read where it is.
-- Links as a whole, saving, the gestures, the keys, the advice and all that's drawn.
+  scuffs fit just one gate, aim and pace. A puzzle from free play can always be won, and has four scuffs
+  for each slide, but has none of these promises. A needle that's still creeping when the period ends
+  is held, and read where it is.
+- That the page notes a score under the right level, and none for a link or free play, and that it's
+  saved, with other tabs open too.
+- A link's text, which track a slide follows, the gestures, the keys, the hints and the advice's words.
+- What's drawn. Tests read back the needles, at rest and swinging, and the chains, misses, scuffs, magnet
+  and wake. They read the SVG and not its pixels, so the style sheets are mostly unchecked.
 
 The sound is tested only for not breaking the page. Nobody has listened to it.
 
@@ -62,8 +75,8 @@ The rules have no vars or views. Read them in the order vector, compass, slide, 
 and game. session.stet holds the page's state, and app.stet puts its views together.
 
 catalog.stet lists the levels' slides, which scout/main.stet found. The needles are chaotic, so any
-change to the physics or a table changes its pictures, those of links included, and the levels should
-then be scouted again.
+change to the physics or a table changes its pictures, those of links included, and fails
+pictures.tests. If that's meant, scout the levels again too.
 
 The page uses Stet's look, icons, dialog, shortcuts and toasts. It leaves out extra/undo, since a game
 is its list of slides and undoing replays all but the last; tabs, since free play is the same screen
