@@ -34,3 +34,8 @@ test "slides rearrange the needles without stretching them" {
   expect frame.all(heading => heading.length().is_near(1.0, 1e-9))
   expect frame.map(reading) != board.opening.map(reading)
 }
+
+test "a magnet that grazes a stud glides on to the rail" {
+  path = Slide { gate: 10, aim: 2, pace: :brisk }.path(studs_of(:shoal))
+  expect path[path.size - 1].length() > 5.2
+}
