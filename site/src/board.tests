@@ -1,5 +1,5 @@
 import ./compass { reading }
-import ./slide { Pace, rail_radius }
+import ./slide { Pace, gate_position, rail_radius }
 
 test "a table has dozens of needles, each with room to turn" {
   board = Board(each(Layout.all))
@@ -16,14 +16,22 @@ test "left alone, a table's needles stay as they begin" {
   for i, heading in later { expect heading.distance(board.opening[i]) < 0.02 }
 }
 
-test "every slide gets onto the glass, and stays inside the rail" {
+test "every slide glides from its gate until it meets the rail, with no jump or halt" {
+  longest_step = 0.1
   studs = studs_of(each(Layout.all))
   pace = each(Pace.all)
   for gate in 1..=12 {
     for aim in -10..=10 {
-      course = Slide { gate, aim, pace }.course(studs)
-      expect course.size > 60
-      expect course.all(magnet => magnet.position.length() <= rail_radius)
+      path = Slide { gate, aim, pace }.path(studs)
+      expect path.size > 60
+
+      var reached = gate_position(gate)
+      for next in path {
+        expect 0.0 < next.distance(reached) < longest_step and next.length() <= rail_radius
+        reached = next
+      }
+
+      expect reached.length() > rail_radius - longest_step
     }
   }
 }
