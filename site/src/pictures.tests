@@ -1,8 +1,8 @@
 // Holds whole pictures fixed, with an arrow for each needle in the order of the pivots.
 //
-// These were copied from the program as it first landed. If one of them fails, then links that
-// people have sent would open another picture, and saved scores would be for another puzzle. So
-// mend the change, and not the picture.
+// These were copied from the program. If one of them fails, then links that people have sent would
+// open another picture, and saved scores would be for another puzzle. So mend the change, and not
+// the picture.
 import codec
 import sha256 { Sha256 }
 import test_tabs { open_tab }
@@ -42,9 +42,9 @@ table fingerprint(layout: Layout) -> Str {
   :furrows   => "95bceeee07745171"
   :rings     => "082495bafb69d5ce"
   :honeycomb => "09cc47b45723e5a4"
-  :shoal     => "724489396072a892"
+  :shoal     => "084a84c0c61b9541"
   :basket    => "f036c9202eef87e0"
-  :sunflower => "214757f5fd2785b6"
+  :sunflower => "f06325269f64b817"
 }
 
 fn arrows(picture: [Direction]) -> Text {

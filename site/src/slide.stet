@@ -63,16 +63,22 @@ pub fn Slide.course(self, studs: [Vector]) -> List<Magnet> {
   }
 
   var course = List<Magnet>(), magnet = @magnet(), velocity = @heading() * @pace.speed
+  var has_just_bounced = false
   for _ in 0..max_glide_ticks {
     velocity += pull(studs, magnet.position) * tick_seconds
     next = magnet.position + velocity * tick_seconds
     if next.length() > rail_radius { break }
 
     if studs.first_where(stud => next.distance(stud) < magnet_radius + stud_radius) is some(stud) {
-      velocity = bounced(velocity, (next - stud).unit())
+      // At a graze, a bounce from where the magnet would be can turn it back into the stud. One
+      // from where it is leads away.
+      contact = if has_just_bounced { magnet.position } else { next }
+      velocity = bounced(velocity, (contact - stud).unit())
+      has_just_bounced = true
       continue
     }
 
+    has_just_bounced = false
     north = magnet.north.nudged(@spin.radians_per_second * tick_seconds)
     magnet = Magnet { position: next, north }
     course.push(magnet)
