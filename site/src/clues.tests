@@ -90,3 +90,20 @@ test "a scuff is drawn on the recorded course, with an arrow at its end that poi
   expect tab.attribute(css(".scuff:first-child path"), "transform")
     == "translate({scuff[scuff.size - 1]}) rotate(90)"
 }
+
+test "a course that runs along a track at the wrong pace isn't urged on, and wipes nothing" {
+  // This is a gentle slide from 9 o'clock, straight at the stud and back.
+  tab = open_tab("/?puzzle=rings-512")
+  line_up(tab, 9, 0, pace: "Brisk")
+  expect notice(tab) == "That course fits the scuffs, but they were made at the other pace."
+  play_out(tab)
+  expect notice(tab).starts_with("Slide 1 wasn't one of those") and tab.count(css(".scuff")) == 4
+}
+
+test "repeating a right slide isn't put down to its spin or its turn" {
+  tab = open_tab("/?puzzle=rings-344-579")
+  line_up(tab, 3, -3)
+  play_out(tab)
+  play_out(tab)
+  expect notice(tab).starts_with("Slide 2 wasn't one of those")
+}
