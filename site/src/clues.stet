@@ -5,11 +5,9 @@ import ./session
 import ./svg
 
 live tracks =
-  session.recording.map(it => Track(it.path(session.board.studs), session.scuffs_per_slide))
+  session.recording.map(it => Track(it, session.board.studs, session.scuffs_per_slide))
 
-live paths_taken = session.slides.map(it => it.path(session.board.studs))
-
-live tracks_left = scuffs.tracks_left(@tracks, @paths_taken)
+live tracks_left = scuffs.tracks_left(@tracks, session.slides, session.board.studs)
 
 pub live is_on_track = @tracks_left.any(track => track.is_followed_by(session.planned_path))
 pub live is_any_lit = @tracks_left.any(track => track.scuffs.any(scuff => is_lit(scuff)))

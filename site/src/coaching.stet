@@ -16,6 +16,12 @@ pub fn standing(made: [Slide], recording: [Slide]) -> Standing {
       and every i in 0..number - 1 { recording.get(i) == made[i] }
   }
 
+  // Nobody is sent to try another spin or order unless a slide that's still to come has that course.
+  claim if result is :wrong_spin_or_order(number) | :off_the_tracks(number) {
+    (result is :wrong_spin_or_order(_))
+      == (any i in number - 1..recording.size { recording[i].has_course_of(made[number - 1]) })
+  }
+
   for i, it in made {
     if recording.get(i) == it { continue }
     has_track = recording.any(recorded => Slide { ..recorded, spin: it.spin } == it)

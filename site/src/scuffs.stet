@@ -1,6 +1,7 @@
 // The marks that a puzzle's recorded slides left on the glass. One notch of aim can change half the
 // needles, so the picture alone would leave the player guessing. The scuffs show where the magnet
 // went, but not how it spun or which slide came first.
+import ./slide { Slide }
 import ./vector { Vector }
 
 const length = 0.7
@@ -11,10 +12,12 @@ const tolerance = 0.09
 pub data Scuff { points: List<Vector> }
 
 // The scuffs that one slide left, spread evenly along its path.
-pub data Track { scuffs: List<Scuff> }
+pub data Track { slide: Slide, scuffs: List<Scuff> }
 
-pub fn Track.new(path: [Vector], count: Size) -> Track {
-  Track { scuffs: List.filled_by(count, i => scuff_at(path, (i + 1) * path.size / (count + 1))) }
+pub fn Track.new(slide: Slide, studs: [Vector], count: Size) -> Track {
+  path = slide.path(studs)
+  scuffs = List.filled_by(count, i => scuff_at(path, (i + 1) * path.size / (count + 1)))
+  Track { slide, scuffs }
 }
 
 pub fn Track.is_followed_by(self, path: [Vector]) -> Bool {
@@ -23,12 +26,22 @@ pub fn Track.is_followed_by(self, path: [Vector]) -> Bool {
 
 // Each path wipes off the first track that it follows the whole of. It wipes only one, since a
 // link's puzzle may take the same course twice.
-pub fn tracks_left(tracks: [Track], paths: [List<Vector>]) -> List<Track> {
+pub fn tracks_left(tracks: [Track], made: [Slide], studs: [Vector]) -> List<Track> {
   // Nobody who has a recorded slide still to make is left without a track to follow.
-  claim tracks.size - paths.size <= result.size <= tracks.size
+  claim tracks.size - made.size <= result.size <= tracks.size
+
+  // Each gate, aim and pace loses a track for each slide that's made with them, and no more.
+  claim every it: Slide {
+    result.count(track => track.slide.has_course_of(it)) == max(
+      0,
+      tracks.count(track => track.slide.has_course_of(it))
+        - made.count(other => other.has_course_of(it)),
+    )
+  }
 
   var left: List<Track> = copy tracks
-  for path in paths {
+  for it in made {
+    path = it.path(studs)
     if left.find_where(track => track.is_followed_by(path)) is some(at) { _ = left.remove(at) }
   }
 

@@ -14,7 +14,7 @@ test "a recorded slide's scuffs are enough to tell its gate, aim and pace" {
   index = each(0..levels.size)
   (level, puzzle) = (levels[index], puzzles[index])
   for recorded in puzzle.recording {
-    track = Track(recorded.path(puzzle.board.studs), level.scuffs_per_slide)
+    track = Track(recorded, puzzle.board.studs, level.scuffs_per_slide)
     for choice in 0..12 * 21 * 2 {
       other = Slide {
         gate: choice % 12 + 1,
@@ -34,9 +34,8 @@ test "any slide that a link can hold leaves scuffs that can be drawn, and that i
   for gate in 1..=12 {
     for aim in -10..=10 {
       for pace in Pace.all {
-        path = Slide { gate, aim, pace }.path(board.studs)
-        track = Track(path, 4)
-        expect track.scuffs.size == 4 and track.is_followed_by(path)
+        track = Track(Slide { gate, aim, pace }, board.studs, 4)
+        expect track.scuffs.size == 4 and track.is_followed_by(track.slide.path(board.studs))
         expect track.scuffs.all(scuff => scuff.heading().length() > 0.0)
       }
     }
@@ -44,12 +43,10 @@ test "any slide that a link can hold leaves scuffs that can be drawn, and that i
 }
 
 test "a slide wipes off one track that it follows, in any order, and no other" {
-  across = Slide { gate: 9 }.path([])
-  down = Slide { gate: 12 }.path([])
-  other = Slide { gate: 2 }.path([])
-  tracks = [across, down, across].map(path => Track(path, 4))
-  expect tracks_left(tracks, [other]) == tracks
-  expect tracks_left(tracks, [across]) == tracks[1..]
-  expect tracks_left(tracks, [down, down]) == [tracks[0], tracks[2]]
-  expect tracks_left(tracks, [across, across]) == [tracks[1]]
+  (across, down, other) = (Slide { gate: 9 }, Slide { gate: 12 }, Slide { gate: 2 })
+  tracks = [across, down, across].map(it => Track(it, [], 4))
+  expect tracks_left(tracks, [other], []) == tracks
+  expect tracks_left(tracks, [across], []) == tracks[1..]
+  expect tracks_left(tracks, [down, down], []) == [tracks[0], tracks[2]]
+  expect tracks_left(tracks, [across, across], []) == [tracks[1]]
 }

@@ -38,6 +38,11 @@ pub table Spin     | label: Str         | radians_per_second: F64 {
 // Every part has a few fixed settings, so a player can repeat a recorded slide exactly.
 pub data Slide { gate: Gate, aim: Aim = 0, pace: Pace = :gentle, spin: Spin = :clockwise }
 
+// Spin doesn't change where the magnet goes.
+pub fn Slide.has_course_of(self, other: Slide) -> Bool {
+  @gate == other.gate and @aim == other.aim and @pace == other.pace
+}
+
 pub data Magnet { position: Vector, north: Vector }
 
 pub fn gate_bearing(gate: Gate) -> F64 { F64(gate * 30) }
