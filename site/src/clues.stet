@@ -4,12 +4,12 @@ import ./scuffs { Scuff, Track }
 import ./session
 import ./svg
 
-live tracks =
-  session.recording.map(it => Track(it, session.board.studs, session.scuffs_per_slide))
+live tracks = session.recording.map(it => Track(it, session.board.studs, session.scuffs_per_slide))
 
-live tracks_left = scuffs.tracks_left(@tracks, session.slides, session.board.studs)
+live tracks_left = scuffs.tracks_left(@tracks, session.slides)
 
-pub live is_on_track = @tracks_left.any(track => track.is_followed_by(session.planned_path))
+pub live is_on_track = @tracks_left.any(track => track.slide.has_course_of(session.plan))
+pub live is_track_lit = @tracks_left.any(track => track.is_followed_by(session.planned_path))
 pub live is_any_lit = @tracks_left.any(track => track.scuffs.any(scuff => is_lit(scuff)))
 
 fn is_lit(scuff: Scuff) -> Bool {

@@ -16,7 +16,8 @@ pub fn standing(made: [Slide], recording: [Slide]) -> Standing {
       and every i in 0..number - 1 { recording.get(i) == made[i] }
   }
 
-  // Nobody is sent to try another spin or order unless a slide that's still to come has that course.
+  // Nobody is sent to try another spin or order unless a slide that's still to come has that
+  // course.
   claim if result is :wrong_spin_or_order(number) | :off_the_tracks(number) {
     (result is :wrong_spin_or_order(_))
       == (any i in number - 1..recording.size { recording[i].has_course_of(made[number - 1]) })
@@ -24,7 +25,7 @@ pub fn standing(made: [Slide], recording: [Slide]) -> Standing {
 
   for i, it in made {
     if recording.get(i) == it { continue }
-    has_track = recording.any(recorded => Slide { ..recorded, spin: it.spin } == it)
+    has_track = recording[i..].any(recorded => Slide { ..recorded, spin: it.spin } == it)
     return if has_track { :wrong_spin_or_order(i + 1) } else { :off_the_tracks(i + 1) }
   }
 

@@ -24,28 +24,31 @@ pub fn Track.is_followed_by(self, path: [Vector]) -> Bool {
   @scuffs.all(scuff => scuff.is_followed_by(path))
 }
 
-// Each path wipes off the first track that it follows the whole of. It wipes only one, since a
-// link's puzzle may take the same course twice.
-pub fn tracks_left(tracks: [Track], made: [Slide], studs: [Vector]) -> List<Track> {
+// Each slide wipes off the first track that has its course. It wipes only one, since a link's
+// puzzle may take the same course twice.
+pub fn tracks_left(tracks: [Track], made: [Slide]) -> List<Track> {
   // Nobody who has a recorded slide still to make is left without a track to follow.
   claim tracks.size - made.size <= result.size <= tracks.size
 
   // Each gate, aim and pace loses a track for each slide that's made with them, and no more.
-  claim every it: Slide {
-    result.count(track => track.slide.has_course_of(it)) == max(
-      0,
-      tracks.count(track => track.slide.has_course_of(it))
-        - made.count(other => other.has_course_of(it)),
-    )
-  }
+  claim every it: Slide { tracks_along(it, result) == tracks_owed(it, tracks, made) }
 
   var left: List<Track> = copy tracks
-  for it in made {
-    path = it.path(studs)
-    if left.find_where(track => track.is_followed_by(path)) is some(at) { _ = left.remove(at) }
+  for i, next in made {
+    invariant every it: Slide { tracks_along(it, left) == tracks_owed(it, tracks, made[..i]) }
+
+    if left.find_where(track => track.slide.has_course_of(next)) is some(at) { _ = left.remove(at) }
   }
 
   left
+}
+
+spec fn tracks_along(it: Slide, tracks: [Track]) -> Int {
+  tracks.count(track => track.slide.has_course_of(it))
+}
+
+spec fn tracks_owed(it: Slide, tracks: [Track], made: [Slide]) -> Int {
+  max(0, tracks_along(it, tracks) - made.count(other => other.has_course_of(it)))
 }
 
 fn scuff_at(path: [Vector], middle: Int) -> Scuff {

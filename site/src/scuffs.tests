@@ -2,6 +2,14 @@ import ./board { Board, Layout }
 import ./catalog { levels, puzzles }
 import ./slide { Pace, Slide }
 
+fn every_course() -> List<Slide> {
+  List.filled_by(12 * 21 * 2, i => Slide {
+    gate: i % 12 + 1,
+    aim: i / 12 % 21 - 10,
+    pace: Pace.all[i / (12 * 21)],
+  })
+}
+
 test "a path that crosses a scuff, or runs against it, doesn't follow it" {
   across = Slide { gate: 9 }.path([])
   scuff = scuff_at(across, across.size / 2)
@@ -15,14 +23,8 @@ test "a recorded slide's scuffs are enough to tell its gate, aim and pace" {
   (level, puzzle) = (levels[index], puzzles[index])
   for recorded in puzzle.recording {
     track = Track(recorded, puzzle.board.studs, level.scuffs_per_slide)
-    for choice in 0..12 * 21 * 2 {
-      other = Slide {
-        gate: choice % 12 + 1,
-        aim: choice / 12 % 21 - 10,
-        pace: Pace.all[choice / (12 * 21)],
-        spin: recorded.spin,
-      }
-
+    for course in every_course() {
+      other = Slide { ..course, spin: recorded.spin }
       path = other.path(puzzle.board.studs)
       expect track.is_followed_by(path) == (other == recorded)
     }
@@ -42,11 +44,26 @@ test "any slide that a link can hold leaves scuffs that can be drawn, and that i
   }
 }
 
+test "a link's scuffs are enough to tell a slide's gate and aim, so only its pace can be wrong" {
+  set_time_limit(5m)
+  studs = Board(each(Layout.all)).studs
+  slides = every_course()
+  paths = slides.map(it => it.path(studs))
+  for recorded in slides {
+    track = Track(recorded, studs, 4)
+    for i, other in slides {
+      if track.is_followed_by(paths[i]) {
+        expect (other.gate, other.aim) == (recorded.gate, recorded.aim)
+      }
+    }
+  }
+}
+
 test "a slide wipes off one track that it follows, in any order, and no other" {
   (across, down, other) = (Slide { gate: 9 }, Slide { gate: 12 }, Slide { gate: 2 })
   tracks = [across, down, across].map(it => Track(it, [], 4))
-  expect tracks_left(tracks, [other], []) == tracks
-  expect tracks_left(tracks, [across], []) == tracks[1..]
-  expect tracks_left(tracks, [down, down], []) == [tracks[0], tracks[2]]
-  expect tracks_left(tracks, [across, across], []) == [tracks[1]]
+  expect tracks_left(tracks, [other]) == tracks
+  expect tracks_left(tracks, [across]) == tracks[1..]
+  expect tracks_left(tracks, [down, down]) == [tracks[0], tracks[2]]
+  expect tracks_left(tracks, [across, across]) == [tracks[1]]
 }

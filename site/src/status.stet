@@ -40,6 +40,11 @@ fn aiming_advice() -> Text {
     return "That course fits the scuffs. Pick a spin, and slide!"
   }
 
+  // A slide that meets a stud head on runs along the same line at either pace.
+  if clues.is_track_lit {
+    return "That course fits the scuffs, but they were made at the other pace."
+  }
+
   if clues.is_any_lit {
     return "That follows part of a track. Try the other pace, or another aim or gate."
   }
