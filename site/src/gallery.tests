@@ -130,3 +130,12 @@ test "if a score can't be saved, the player is told and can play on" {
   tab.click("Next puzzle")
   expect title(tab) == "Millrace"
 }
+
+test "a win counts and lasts, even if the saved best is from a table of another size" {
+  (best, aim) = each((`{"matches":59,"total":60}`, -3), (`{"matches":5,"total":5}`, 0))
+  tab = open_tab("/")
+  tab.store(:local, "progress", `{"bests":{"First Pass":` + best + "}}")
+  line_up(tab, 7, aim)
+  play_out(tab)
+  expect standings(tab)[0] == "Solved"
+}
