@@ -17,17 +17,15 @@ pub fn Progress.note(edit self, title: Str, score: Score) {
   // No other level gains a score, or has its score changed.
   claim every level: Text { level == title or @bests.get(level) == old @bests.get(level) }
 
-  // A level is solved by a win, by nothing else, and for good. A saved score with another total
-  // would be from a table that has since been changed.
-  spec is_same_table = if old @bests.get(title) is some(best) { best.total == score.total }
-  claim if is_same_table {
-    @is_solved(title) == (old @is_solved(title) or score.matches == score.total)
-  }
+  // A level is solved by a win, by nothing else, and for good.
+  claim @is_solved(title) == (old @is_solved(title) or score.matches == score.total)
 
   if @bests.get(title) is some(best) and best.matches >= score.matches { return }
   @bests[title] = score
 }
 
 pub fn Progress.is_solved(self, title: Str) -> Bool {
+  claim result == (@bests.get(title) is some(best) and best.matches == best.total)
+
   @bests.get(title) is some(best) and best.is_perfect()
 }
