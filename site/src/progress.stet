@@ -5,13 +5,19 @@ import ./compass { Score }
 pub data Progress { bests: Map<Text, Score> = Map() }
 pub Progress is Json
 
+// A saved score may be from before its table was changed, so a win can have fewer matches than a
+// loss. It still outranks it.
+spec fn is_no_worse(best: Score, other: Score) -> Bool {
+  best.matches == best.total or best.matches >= other.matches
+}
+
 pub fn Progress.note(edit self, title: Str, score: Score) {
-  claim @bests.get(title) is some(best) and best.matches >= score.matches
+  claim @bests.get(title) is some(best) and is_no_worse(best, score)
   claim @bests.get(title) == score or @bests.get(title) == old @bests.get(title)
 
   // A worse try never costs anyone a score that they've earned, on this level or another.
   claim every level, earned in old @bests {
-    @bests.get(level) is some(best) and best.matches >= earned.matches
+    @bests.get(level) is some(best) and is_no_worse(best, earned)
   }
 
   // No other level gains a score, or has its score changed.
@@ -20,7 +26,8 @@ pub fn Progress.note(edit self, title: Str, score: Score) {
   // A level is solved by a win, by nothing else, and for good.
   claim @is_solved(title) == (old @is_solved(title) or score.matches == score.total)
 
-  if @bests.get(title) is some(best) and best.matches >= score.matches { return }
+  if @is_solved(title) { return }
+  if @bests.get(title) is some(best) and best.matches >= score.matches and not score.is_perfect() { return }
   @bests[title] = score
 }
 
