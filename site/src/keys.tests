@@ -42,3 +42,11 @@ test "sliding by key in the middle of a drag ends the drag" {
   tab.pointer_up()
   expect slides_made(tab).size == 1
 }
+
+test "after picking a table, S slides, and doesn't pick Shoal" {
+  tab = open_tab("/")
+  tab.click("Free play")
+  tab.type("Table", "Rings")
+  tab.press_in("Table", "s")
+  expect (tab.value("Table"), slides_made(tab).size) == ("rings", 1)
+}
