@@ -50,3 +50,19 @@ test "after picking a table, S slides, and doesn't pick Shoal" {
   tab.press_in("Table", "s")
   expect (tab.value("Table"), slides_made(tab).size) == ("rings", 1)
 }
+
+test "the keys play, whichever control has the focus" {
+  set_time_limit(120s)
+  tab = open_tab("/")
+  if each(false, true) { tab.click("Free play") }
+  press_each(tab, "sf")
+
+  // This is enough to go round every control.
+  for _ in 0..20 {
+    tab.press("tab")
+    tab.press("d")
+    expect gate_and_aim(tab) == ["6 o'clock", "5° right"]
+    press_each(tab, "arf")
+    expect gate_and_aim(tab) == ["6 o'clock", "straight"] and slides_made(tab).size == 1
+  }
+}
