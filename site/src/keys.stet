@@ -20,7 +20,8 @@ pub const commands: List<Command<Move>> = [
 var listener = shortcuts.Listener()
 
 pub fn press(event: KeyEvent) {
-  match @listener.press(event, commands) {
+  // Nothing on the page takes typing, and the list of tables would take "s" to mean Shoal.
+  match @listener.press(KeyEvent { ..event, in_text_field: false }, commands) {
     some(:launch) => session.launch()
     some(:skip) => session.skip_ahead()
     some(:undo) => session.undo()
