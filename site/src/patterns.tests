@@ -1,5 +1,7 @@
-import test_tabs { open_tab }
-import ./player { pick_level, play_out, slides_made, solve_first_puzzle }
+import test_tabs { BrowserTab, open_tab }
+import ./board { Layout }
+import ./player { line_up, pick_level, play_out, slides_made, solve_first_puzzle }
+import ./slide { Gate }
 
 with test_tabs
 
@@ -20,4 +22,56 @@ test "picking the level that's already open keeps its slides" {
   play_out(tab)
   pick_level(tab, "1. First Pass")
   expect slides_made(tab).size == 1
+}
+
+type Edit = slide(Gate, is_played_out: Bool) | undo | start_over
+type Detour = stay | puzzle | link | reload | other_tab
+data Visit { is_on_rings: Bool, change: Edit, detour: Detour }
+type Visits = List<Visit> where it.size <= 6
+
+fn go_to(tab: BrowserTab, layout: Layout) {
+  if tab.is_enabled("Free play") { tab.click("Free play") }
+  tab.type("Table", layout.title)
+}
+
+test "wherever the player goes, each table keeps just the slides that they left on it" (
+  visits: Visits,
+) {
+  set_time_limit(10m)
+  var tabs = [open_tab("/"), open_tab("/")], patterns = Map<Text, List<Text>>()
+  for visit in visits {
+    tab = tabs[0]
+    layout = if visit.is_on_rings { Layout.rings } else { Layout.furrows }
+    edit pattern = patterns.get_or_insert(layout.name, [])
+    go_to(tab, layout)
+    expect slides_made(tab) == pattern
+
+    tab.press("f")
+    match visit.change {
+      :slide(gate, is_played_out) => if pattern.size < 3 {
+        line_up(tab, gate, 0)
+        if is_played_out { play_out(tab) } else { tab.click("Slide") }
+        pattern.push("{gate} o'clock, straight, gentle, clockwise")
+      }
+      :undo => if pattern.pop() is not none { tab.click("Undo") }
+      :start_over => if not pattern.is_empty() {
+        tab.click("Start over")
+        pattern.clear()
+      }
+    }
+
+    match visit.detour {
+      :stay => {}
+      :puzzle => pick_level(tab, "2. Millrace")
+      :link => tab.visit("/?puzzle=rings-344")
+      :reload => tab.reload()
+      :other_tab => tabs.reverse()
+    }
+
+    // A slide in a puzzle is no part of a pattern, even on the same table.
+    if visit.detour is :puzzle | :link { play_out(tab) }
+
+    go_to(tabs[0], layout)
+    expect slides_made(tabs[0]) == pattern
+  }
 }
