@@ -10,6 +10,8 @@ import ./slide { Magnet, Slide }
 
 pub type Phase = resting | gliding | settling
 
+pub type Slides = List<Slide> where it.size <= max_slides
+
 type Motion { course: List<Magnet>, frames: List<Frame> }
 
 pub type Game {
@@ -59,11 +61,12 @@ pub fn Game.new(puzzle: Puzzle) -> Game {
   Game { board: puzzle.board, puzzle, rest: puzzle.board.after([]) }
 }
 
-pub fn Game.free(board: Board) -> Game {
+// Any slides that it begins with have already settled.
+pub fn Game.free(board: Board, slides: Slides = []) -> Game {
   claim identical(result.board, board) and result.puzzle is none
-  claim result.slides.is_empty() and result.can_slide()
+  claim result.slides == slides and result.ticks_left == 0
 
-  Game { board, puzzle: none, rest: board.after([]) }
+  Game { board, puzzle: none, slides, rest: board.after(slides) }
 }
 
 pub fn Game.can_slide(self) -> Bool { @ticks_left == 0 and @slides.size < max_slides }

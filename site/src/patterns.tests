@@ -1,3 +1,4 @@
+import random
 import test_tabs { BrowserTab, open_tab }
 import ./board { Layout }
 import ./player { line_up, pick_level, play_out, slides_made, solve_first_puzzle }
@@ -27,19 +28,35 @@ test "picking the level that's already open keeps its slides" {
 type Edit = slide(Gate, is_played_out: Bool) | undo | start_over
 type Detour = stay | puzzle | link | reload | other_tab
 data Visit { is_on_rings: Bool, change: Edit, detour: Detour }
-type Visits = List<Visit> where it.size <= 6
+
+// Every kind of change is followed by every detour once, in a random order.
+fn walk(seed: Int) -> List<Visit> {
+  var rng = random.new(seed), visits = List<Visit>()
+  for detour in Detour.all {
+    changes: List<Edit> = [
+      :slide(1 + rng.below(12), true),
+      :slide(1 + rng.below(12), false),
+      :undo,
+      :start_over,
+    ]
+    for change in changes {
+      visits.push(Visit { is_on_rings: rng.below(2) == 0, change, detour })
+    }
+  }
+
+  rng.shuffle(edit visits)
+  visits
+}
 
 fn go_to(tab: BrowserTab, layout: Layout) {
   if tab.is_enabled("Free play") { tab.click("Free play") }
   tab.type("Table", layout.title)
 }
 
-test "wherever the player goes, each table keeps just the slides that they left on it" (
-  visits: Visits,
-) {
+test "wherever the player goes, each table keeps just the slides that they left on it" {
   set_time_limit(10m)
   var tabs = [open_tab("/"), open_tab("/")], patterns = Map<Text, List<Text>>()
-  for visit in visits {
+  for visit in walk(each(1..=3)) {
     tab = tabs[0]
     layout = if visit.is_on_rings { Layout.rings } else { Layout.furrows }
     edit pattern = patterns.get_or_insert(layout.name, [])
@@ -74,4 +91,31 @@ test "wherever the player goes, each table keeps just the slides that they left 
     go_to(tabs[0], layout)
     expect slides_made(tabs[0]) == pattern
   }
+}
+
+test "a slide goes on playing out while another tab uses another table" {
+  (tab, other) = (open_tab("/"), open_tab("/"))
+  go_to(tab, :furrows)
+  go_to(other, :rings)
+  tab.click("Slide")
+  other.click("Slide")
+  expect tab.is_visible("Skip ahead") and other.is_visible("Skip ahead")
+}
+
+test "a saved pattern with four slides, or an impossible one, is ignored" {
+  (slides, count) =
+    each((`{"gate":1}`, 1), (`{"gate":13}`, 0), (`{"gate":1},{"gate":1},{"gate":1},{"gate":1}`, 0))
+  tab = open_tab("/")
+  tab.store(:local, "patterns", `{"slides":{"furrows":[` + slides + "]}}")
+  tab.click("Free play")
+  expect slides_made(tab).size == count
+}
+
+test "if a pattern can't be saved, the player is told and still gets its link" {
+  tab = open_tab("/")
+  tab.set_storage_full(true)
+  tab.click("Free play")
+  solve_first_puzzle(tab)
+  expect tab.screen().contains("couldn't be saved")
+  expect tab.value("Link to your puzzle").ends_with("?puzzle=furrows-360")
 }

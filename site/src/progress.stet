@@ -27,7 +27,10 @@ pub fn Progress.note(edit self, title: Str, score: Score) {
   claim @is_solved(title) == (old @is_solved(title) or score.matches == score.total)
 
   if @is_solved(title) { return }
-  if @bests.get(title) is some(best) and best.matches >= score.matches and not score.is_perfect() { return }
+  if @bests.get(title) is some(best) and best.matches >= score.matches and not score.is_perfect() {
+    return
+  }
+
   @bests[title] = score
 }
 

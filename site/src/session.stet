@@ -5,7 +5,8 @@ import widgets/toasts
 import ./board { Board, Layout }
 import ./catalog { levels, puzzles }
 import ./code
-import ./game { Game }
+import ./game { Game, Slides }
+import ./patterns { Patterns }
 import ./progress { Progress }
 import ./puzzle { Puzzle }
 import ./slide { Slide, tick_seconds }
@@ -17,6 +18,8 @@ pub type Source = level(Int) | link(Puzzle) | free(Layout)
 
 live saved = storage.slot("progress", Progress {})
 pub live progress = @saved.value
+
+live patterns = storage.slot("patterns", Patterns {}, on.outside_change: follow_other_tab())
 
 pub var source = first_source()
 pub var game = new_game(@source)
@@ -68,11 +71,29 @@ fn new_game(from: Source) -> Game {
   match from {
     :level(index) => Game(puzzles[index])
     :link(shared) => Game(shared)
-    :free(layout) => Game.free(Board(layout))
+    :free(layout) => Game.free(Board(layout), slides: @patterns.value.left_on(layout))
+  }
+}
+
+// Whatever changes the slides in free play, they're saved.
+task keep_pattern {
+  restart on @slides
+
+  :free(layout) = @source else return
+  made = Slides(@slides)
+  if made != @patterns.value.left_on(layout) { @patterns.change(it => it.keep(layout, made)) }
+}
+
+// Otherwise this tab's next slide would be saved over the other's.
+fn follow_other_tab() {
+  if @source is :free(layout) and @slides != @patterns.value.left_on(layout) {
+    @game = new_game(@source)
   }
 }
 
 pub fn open(next: Source) {
+  if next == @source { return }
+
   // A reload shouldn't bring back a link's puzzle once the player has moved on.
   if router.query("puzzle") is not none { router.replace("/") }
 

@@ -1,4 +1,5 @@
 // A slide is all that the player chooses, and its course is where the magnet then goes.
+import json { Json }
 import ./vector { Vector }
 
 // Lengths are in units of about the gap between two needles, from the middle of the glass.
@@ -37,6 +38,9 @@ pub table Spin     | label: Str         | radians_per_second: F64 {
 
 // Every part has a few fixed settings, so a player can repeat a recorded slide exactly.
 pub data Slide { gate: Gate, aim: Aim = 0, pace: Pace = :gentle, spin: Spin = :clockwise }
+pub Slide is Json
+pub Pace is Json
+pub Spin is Json
 
 // Spin doesn't change where the magnet goes.
 pub fn Slide.has_course_of(self, other: Slide) -> Bool {
