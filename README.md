@@ -11,6 +11,14 @@ pictured in three slides or fewer.
 
 It's written in Stet, whose pages are experimental. It has been tried only in Chromium.
 
+## Open questions
+
+- **Should the settling period be longer?** It's five seconds, and then a needle that's still creeping
+  is held, and read where it is. In two fifths of one-slide links, some needle would read differently
+  after five more. They can all be won. A longer period would change those links' pictures.
+- **Should a try at a puzzle be saved?** Only its best score is. And a friend's link is dropped from
+  the address when the player moves on, so Back doesn't return to it.
+
 ## How to play
 
 Pick a numbered gate, drag on the glass to aim, choose a pace and a spin, and press **Slide**. Or drag
@@ -22,7 +30,8 @@ are yours to find. A needle that doesn't match is ringed, with a dot where it sh
 hints are free, and any slides that match the picture win, whether or not they're the recorded ones.
 
 There are twelve puzzles on six tables, and the browser keeps your best score on each. In
-**Free play**, your own slides become a puzzle that you can send as a link.
+**Free play**, your own slides become a puzzle that you can send as a link, and the browser keeps
+the pattern that you left on each table. A try at a puzzle lasts until you open another or reload.
 
 ## The rules that it keeps
 
@@ -40,15 +49,17 @@ These are proved, for calls that return. The files are in site/src.
 | The score is the number of needles that read as pictured, and is perfect exactly when they all do. | compass.stet, game.stet |
 | The misses are the other needles, each listed once, and nothing else. There are none during a slide or in free play. | game.stet |
 | The magnet never overlaps a stud, and is off the glass within 420 ticks. | slide.stet |
-| Noting a score keeps the better of it and the old best, and adds or changes no other level's. A win, and only a win, makes a level solved, and it stays so, provided that its table keeps its number of needles. | progress.stet |
+| Noting a score keeps it or the old best, whichever is a win or else has more matches, and adds or changes no other level's. A win, and only a win, makes a level solved, and it stays so. | progress.stet |
 | Each slide has a fixed number in a link, which reads back as that slide. | code.stet |
-| A slide wipes at most one track of scuffs off the glass. | scuffs.stet |
-| A player is on course exactly while their slides begin the recording. Otherwise the slide that's named is the first that differs. | coaching.stet |
+| A slide wipes off one track of scuffs if one is left that has its gate, aim and pace, and no other. | scuffs.stet |
+| A player is on course exactly while their slides begin the recording. Otherwise the slide that's named is the first that differs. Its spin or order is blamed exactly when a recorded slide that's still to come has its gate, aim and pace. | coaching.stet |
 
 The proofs stop at those files. These are only tested:
 
 - The physics: that needles swing smoothly after the magnet and form chains and whirls, that flips
   spread after it has left, and that studs bend the course. The proofs hold whatever the needles do.
+- That the magnet gets anywhere, since its claims only limit a course. A test follows all 3,024 courses
+  from their gates to the rail.
 - That pictures never change. pictures.tests holds the twelve levels' and six links', needle by needle,
   and a hash of every bit that each of the 1,008 first slides leaves on each table.
 - What the claims share with the code: the eight directions' vectors, the measures of "closer" and of
@@ -58,12 +69,11 @@ The proofs stop at those files. These are only tested:
 - That the page's JavaScript gets the same pictures as the build. Page tests win all twelve levels,
   and read back the six links' pictures, in a simulated browser.
 - That in those twelve, the needles have really stopped, no recorded slide can be left out, and the
-  scuffs fit just one gate, aim and pace. A puzzle from free play can always be won, and has four scuffs
-  for each slide, but has none of these promises. A needle that's still creeping when the period ends
-  is held, and read where it is.
+  scuffs fit just one gate, aim and pace. A link's four scuffs for each slide fit just one gate and aim,
+  and the page says if the pace is wrong. It may have a slide to spare, or needles that haven't stopped.
 - That the page notes a score under the right level, and none for a link or free play, and that it's
-  saved, with other tabs open too.
-- A link's text, which track a slide follows, the gestures, the keys, the hints and the advice's words.
+  saved, with other tabs open too. That each table keeps its pattern, and that tabs share it.
+- A link's text, which scuffs light up, the gestures, the keys, the hints and the advice's words.
 - What's drawn. Tests read back the needles, at rest and swinging, and the chains, misses, scuffs, magnet
   and wake. They read the SVG and not its pixels, so the style sheets are mostly unchecked.
 
