@@ -11,13 +11,12 @@ pictured in three slides or fewer.
 
 It's written in Stet, whose pages are experimental. It has been tried only in Chromium.
 
-## Open questions
+## What the owner has decided
 
-- **Should the settling period be longer?** It's five seconds, and then a needle that's still creeping
-  is held, and read where it is. In two fifths of one-slide links, some needle would read differently
-  after five more. They can all be won. A longer period would change those links' pictures.
-- **Should a try at a puzzle be saved?** Only its best score is. And a friend's link is dropped from
-  the address when the player moves on, so Back doesn't return to it.
+- **Settling stays five seconds.** A needle that's still creeping then is held, and read where it is.
+- **No picture changes from now on,** of a level or a link, so links and scores need no version. The fix
+  that lets a magnet glide on after grazing a stud stands.
+- **A link may have a spare slide,** and so be won in fewer than it was made in.
 
 ## How to play
 
@@ -85,8 +84,8 @@ The rules have no vars or views. Read them in the order vector, compass, slide, 
 and game. session.stet holds the page's state, and app.stet puts its views together.
 
 catalog.stet lists the levels' slides, which scout/main.stet found. The needles are chaotic, so any
-change to the physics or a table changes its pictures, those of links included, and fails
-pictures.tests. If that's meant, scout the levels again too.
+change to the physics or a table would change its pictures, those of links included. That isn't
+allowed, and fails pictures.tests.
 
 The page uses Stet's look, icons, dialog, shortcuts and toasts. It leaves out extra/undo, since a game
 is its list of slides and undoing replays all but the last; tabs, since free play is the same screen
