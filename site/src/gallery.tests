@@ -1,17 +1,10 @@
-import test_tabs { BrowserTab, css, open_tab, wait }
+import test_tabs { css, open_tab, wait }
 import ./player {
-  gate_and_aim, line_up, notice, pick_level, play_out, slides_made, solve_first_puzzle, tally,
+  gate_and_aim, line_up, notice, pick_level, play_out, slides_made, solve_first_puzzle, standings, tally,
   title,
 }
 
 with test_tabs
-
-fn standings(tab: BrowserTab) -> List<Text> {
-  tab.click("Puzzles")
-  texts = tab.texts(css(".tile small"))
-  tab.click("Close")
-  texts
-}
 
 test "every level can be won with the page's controls, and leads to the next" {
   set_time_limit(120s)

@@ -36,11 +36,20 @@ pub fn gate_and_aim(tab: BrowserTab) -> List<Text> { tab.texts(css(".setting")) 
 
 pub fn slides_made(tab: BrowserTab) -> List<Text> { tab.texts(css(".slides .used span")) }
 
+pub fn hints(tab: BrowserTab) -> List<Text> { tab.texts(css(".hint")) }
+
 pub fn title(tab: BrowserTab) -> Text { tab.texts(css(".goal h2")).join("") }
 
 pub fn pick_level(tab: BrowserTab, name: Str) {
   tab.click("Puzzles")
   tab.click(css(".tile strong", text: name))
+}
+
+pub fn standings(tab: BrowserTab) -> List<Text> {
+  tab.click("Puzzles")
+  texts = tab.texts(css(".tile small"))
+  tab.click("Close")
+  texts
 }
 
 // The way that a shape is turned, going by the "rotate(…)" that ends its transform.
