@@ -1,0 +1,182 @@
+// A player wanders between puzzles in two tabs. The model keeps each try as the very game that was
+// played by hand, and the page has to show the same.
+import random
+import test_tabs { BrowserTab, open_tab }
+import ./catalog { levels, puzzles }
+import ./code
+import ./game { Game }
+import ./player { hints, line_up, needles_drawn, pick_level, slides_made, standings, tally, title }
+import ./slide { Slide }
+import ./wording { hint_text, slide_text }
+
+with test_tabs
+
+type Place = level(Int) | link(Text)
+data Played { place: Place, game: Game, hints_taken: Int = 0 }
+
+data Model {
+  kept: Map<Text, Played> = Map(),
+  last_link: Place? = none,
+  last_level: Int = 0,
+  bests: Map<Int, (Int, Int)> = Map(),
+}
+
+fn bare(place: Place) -> Played {
+  puzzle = match place {
+    :level(index) => puzzles[index]
+    :link(text) => code.decode(text) else panic("the link is broken")
+  }
+
+  Played { place, game: Game(puzzle) }
+}
+
+fn Played.is_won(self) -> Bool { @game.score() is some(score) and score.is_perfect() }
+
+fn Model.is_solved(self, index: Int) -> Bool {
+  @bests.get(index) is some((matches, total)) and matches == total
+}
+
+fn Model.home(self) -> Place {
+  if not @is_solved(@last_level) { return :level(@last_level) }
+  :level(List.filled_by(12, i => i).first_where(i => not @is_solved(i)) else 0)
+}
+
+fn Model.keep(edit self, played: Played) {
+  @kept[name_of(played.place)] = played
+  if played.place is :level(index) { @last_level = index }
+}
+
+fn name_of(place: Place) -> Text {
+  match place {
+    :level(index) => levels[index].title
+    :link(text) => text
+  }
+}
+
+fn Model.settle(edit self, edit played: Played) {
+  played.game.advance(10_000)
+  if played.is_won() { _ = @kept.swap_remove(name_of(played.place)) }
+  if played.place is :level(index) and played.game.score() is some(score) {
+    if not played.game.slides.is_empty() {
+      @bests[index] = (max(score.matches, @bests.get(index)?.0 else 0), score.total)
+    }
+  }
+}
+
+fn Model.arrive(edit self, place: Place) -> Played {
+  if place is :level(index) { @last_level = index }
+  if place is :link(_) and @last_link != place { return bare(place) }
+  var played = @kept.get(name_of(place)) else bare(place)
+  @settle(edit played)
+  played
+}
+
+type Change = right_slide | wrong_slide | slide_cut_short | undo | hint
+
+fn Model.change(edit self, tab: BrowserTab, edit played: Played, change: Change, gate: slide.Gate) {
+  if played.game.phase() != :resting and change != :undo and change != :hint {
+    tab.click("Skip ahead")
+    @settle(edit played)
+  }
+
+  (made, recording) = (played.game.slides.size, played.game.puzzle?.recording else [])
+  match change {
+    :undo => {
+      if made == 0 { return }
+      tab.click("Undo")
+      played.game.rewind(made - 1)
+    }
+    :hint => {
+      if played.is_won() or played.hints_taken == 2 * recording.size { return }
+      tab.click("Hint")
+      played.hints_taken += 1
+    }
+    else => {
+      if played.is_won() or made == 3 { return }
+      wrong = Slide { gate }
+      it = if change == :wrong_slide { wrong } else { recording.get(made) else wrong }
+      line_up(tab, it.gate, it.aim, pace: it.pace.label, spin: it.spin.label)
+      tab.click("Slide")
+      played.game.slide(it)
+    }
+  }
+
+  if change != :undo and played.place is :link(_) { @last_link = played.place }
+  @keep(played)
+  if change is :right_slide | :wrong_slide {
+    tab.click("Skip ahead")
+    @settle(edit played)
+  }
+}
+
+fn expect_shown(tab: BrowserTab, played: Played) {
+  (game, recording) = (played.game, played.game.puzzle?.recording else [])
+  expect title(tab)
+    == if played.place is :level(index) { levels[index].title } else { "A friend's puzzle" }
+  expect slides_made(tab) == game.slides.map(slide_text)
+  expect hints(tab) == [0, 1, 2]
+    .filter_map(i => hint_text(recording, i, played.hints_taken))
+    .map(it => "Hint: {it}")
+
+  score = game.score() else return
+  expect tally(tab) == "{score.matches} of {score.total} match"
+  for i, drawn in needles_drawn(tab, ".tabletop", game.board) {
+    expect drawn.distance(game.frame()[i]) < 0.001
+  }
+}
+
+type Detour = stay | level | link | free_play | reload | other_tab
+
+// Every kind of change is followed by every detour once, in a random order.
+test "wherever the player goes, a puzzle shows the try that they left on it, and no other" {
+  set_time_limit(10m)
+  var rng = random.new(each(1..=3))
+  var steps = Change.all.flat_map(change => Detour.all.map(detour => (change, detour)))
+  rng.shuffle(edit steps)
+
+  var model = Model {}, tabs = [open_tab("/"), open_tab("/")]
+  var on_show = [bare(:level(0)), bare(:level(0))]
+  for (change, detour) in steps {
+    tab = tabs[0]
+    model.change(tab, edit on_show[0], change, 1 + rng.below(12))
+
+    // These are all on one table, and the first link has First Pass's own slide.
+    (index, link) = ([0, 5][rng.below(2)], ["furrows-360", "furrows-361-520"][rng.below(2)])
+    place = on_show[0].place
+    match detour {
+      :stay => {}
+      :level => {
+        pick_level(tab, "{index + 1}. {levels[index].title}")
+        if place != :level(index) { on_show[0] = model.arrive(:level(index)) }
+      }
+      :link => {
+        tab.visit("/?puzzle={link}")
+        on_show[0] = model.arrive(:link(link))
+      }
+      :free_play => {
+        tab.click("Free play")
+        tab.press("s")
+        tab.visit("/")
+        on_show[0] = model.arrive(model.home())
+      }
+      :reload => {
+        tab.reload()
+        on_show[0] = model.arrive(if place is :link(_) { place } else { model.home() })
+      }
+      :other_tab => {
+        tabs.reverse()
+        on_show.reverse()
+      }
+    }
+
+    expect_shown(tabs[0], on_show[0])
+  }
+
+  for index, standing in standings(tabs[0]) {
+    expect standing == match model.bests.get(index) {
+      some(_) if model.is_solved(index) => "Solved"
+      some((matches, total)) => "Best: {matches} of {total}"
+      none => "Not tried"
+    }
+  }
+}
