@@ -30,7 +30,23 @@ hints are free, and any slides that match the picture win, whether or not they'r
 
 There are twelve puzzles on six tables, and the browser keeps your best score on each. In
 **Free play**, your own slides become a puzzle that you can send as a link, and the browser keeps
-the pattern that you left on each table. A try at a puzzle lasts until you open another or reload.
+the pattern that you left on each table.
+
+## What's kept of a try
+
+A try is a puzzle's slides and the hints taken.
+
+- Each of the twelve keeps its try through reloads and visits elsewhere. So does one friend's link,
+  the last on which you made a slide or took a hint. Opening, undoing or winning another doesn't replace it.
+- A slide that was still playing out comes back settled, and is scored then.
+- A win stays on show, but its puzzle next opens bare, without hints. If you take back a slide of it
+  first, what's left is a try again, hints and all.
+- An address with no link opens the one of the twelve that was last opened or played, in any tab. If
+  that's solved, or there's none, it opens the first that's unsolved.
+- Tabs on one puzzle each go on showing their own try, and the latest change is the one that's kept.
+  A slide, an undo, a hint and a win are changes.
+- A saved try that can't be read is ignored. If storage is full, the page says so, and keeps tries
+  until it's reloaded.
 
 ## The rules that it keeps
 
@@ -49,6 +65,8 @@ These are proved, for calls that return. The files are in site/src.
 | The misses are the other needles, each listed once, and nothing else. There are none during a slide or in free play. | game.stet |
 | The magnet never overlaps a stud, and is off the glass within 420 ticks. | slide.stet |
 | Noting a score keeps it or the old best, whichever is a win or else has more matches, and adds or changes no other level's. A win, and only a win, makes a level solved, and it stays so. | progress.stet |
+| A game that's begun from a try's slides has just the needles and score of one in which they were made by hand, and at most three slides. | tries.stet, game.stet |
+| A puzzle takes up the saved try that it's handed if that was made on the same table for the same recording. Otherwise it gets no slides or hints. | tries.stet |
 | Each slide has a fixed number in a link, which reads back as that slide. | code.stet |
 | A slide wipes off one track of scuffs if one is left that has its gate, aim and pace, and no other. | scuffs.stet |
 | A player is on course exactly while their slides begin the recording. Otherwise the slide that's named is the first that differs. Its spin or order is blamed exactly when a recorded slide that's still to come has its gate, aim and pace. | coaching.stet |
@@ -72,6 +90,8 @@ The proofs stop at those files. These are only tested:
   and the page says if the pace is wrong. It may have a slide to spare, or needles that haven't stopped.
 - That the page notes a score under the right level, and none for a link or free play, and that it's
   saved, with other tabs open too. That each table keeps its pattern, and that tabs share it.
+- Saving and finding tries, and all else under "What's kept of a try". Two tabs take drawn walks through
+  the page, and have to show what a model of games played by hand does.
 - A link's text, which scuffs light up, the gestures, the keys, the hints and the advice's words.
 - What's drawn. Tests read back the needles, at rest and swinging, and the chains, misses, scuffs, magnet
   and wake. They read the SVG and not its pixels, so the style sheets are mostly unchecked.
@@ -81,7 +101,7 @@ The sound is tested only for not breaking the page. Nobody has listened to it.
 ## The code
 
 The rules have no vars or views. Read them in the order vector, compass, slide, needles, board, puzzle
-and game. session.stet holds the page's state, and app.stet puts its views together.
+and game, and then tries. session.stet holds the page's state, and app.stet puts its views together.
 
 catalog.stet lists the levels' slides, which scout/main.stet found. The needles are chaotic, so any
 change to the physics or a table would change its pictures, those of links included. That isn't

@@ -1,4 +1,5 @@
 // The tables that can be played on: where their needles and studs stand, and how the needles begin.
+import json { Json }
 import ./needles { Frame, settle }
 import ./slide { Slide }
 import ./vector { Vector }
@@ -14,6 +15,8 @@ pub table Layout | title: Str {
   basket         | "Basket"
   sunflower      | "Sunflower"
 }
+
+pub Layout is Json
 
 pub type Board {
   pub readonly layout: Layout,

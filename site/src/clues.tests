@@ -49,7 +49,7 @@ test "a needle that doesn't match is marked with where it should point, but only
   expect tab.count(css(".miss")) == 0
 }
 
-test "hints give the gates and then the slides, and last until another puzzle is opened" {
+test "hints give the gates and then the slides, and belong to their own puzzle" {
   set_time_limit(120s)
   tab = open_tab("/")
   tab.click("Hint")

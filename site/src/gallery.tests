@@ -1,7 +1,7 @@
 import test_tabs { css, open_tab, wait }
 import ./player {
-  gate_and_aim, line_up, notice, pick_level, play_out, slides_made, solve_first_puzzle, standings, tally,
-  title,
+  gate_and_aim, line_up, notice, pick_level, play_out, slides_made, solve_first_puzzle, standings,
+  tally, title,
 }
 
 with test_tabs

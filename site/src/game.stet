@@ -55,13 +55,14 @@ spec fn Game.ticks_played(self) -> Int {
   last_course(@board, @slides).size + 5 * 60 - @ticks_left
 }
 
-pub fn Game.new(puzzle: Puzzle) -> Game {
-  claim identical(result.puzzle, some(puzzle)) and result.slides.is_empty() and result.can_slide()
+// Any slides that a game begins with have already settled.
+pub fn Game.new(puzzle: Puzzle, slides: Slides = []) -> Game {
+  claim identical(result.puzzle, some(puzzle)) and result.slides == slides
+  claim result.ticks_left == 0 and result.can_slide() == (slides.size < 3)
 
-  Game { board: puzzle.board, puzzle, rest: puzzle.board.after([]) }
+  Game { board: puzzle.board, puzzle, slides, rest: puzzle.board.after(slides) }
 }
 
-// Any slides that it begins with have already settled.
 pub fn Game.free(board: Board, slides: Slides = []) -> Game {
   claim identical(result.board, board) and result.puzzle is none
   claim result.slides == slides and result.ticks_left == 0

@@ -9,7 +9,9 @@ import ./game { Game, Slides }
 import ./patterns { Patterns }
 import ./progress { Progress }
 import ./puzzle { Puzzle }
+import ./saved_tries
 import ./slide { Slide, tick_seconds }
+import ./tries { Try }
 
 const first_plan = Slide { gate: 6 }
 
@@ -21,12 +23,15 @@ pub live progress = @saved.value
 
 live patterns = storage.slot("patterns", Patterns {}, on.outside_change: follow_other_tab())
 
+// The title of the level that was last opened or played, in any tab.
+live last_level = storage.slot("last_level", "", shows_notice: false)
+
 pub var source = first_source()
 pub var game = new_game(@source)
 
 // The slide that's being lined up.
 pub var plan = first_plan
-pub var hints_taken = 0
+pub var hints_taken = hints_kept(@source)
 
 // The game changes on every frame, so each view reads just the part that it draws.
 pub live board = @game.board
@@ -58,7 +63,19 @@ fn unsolved_level(from: Int) -> Int? {
 
 fn first_source() -> Source {
   if code.decode(router.query("puzzle") else "") is some(shared) { return :link(shared) }
+  last = @last_level.value
+  if levels.find_where(level => level.title == last) is some(index)
+      and not @progress.is_solved(last) {
+    return :level(index)
+  }
+
   :level(unsolved_level(from: 0) else 0)
+}
+
+task remember_level {
+  restart on @source, @slides, @hints_taken
+
+  if @source is :level(index) { @last_level.set(levels[index].title) }
 }
 
 task explain_broken_link {
@@ -69,10 +86,35 @@ task explain_broken_link {
 
 fn new_game(from: Source) -> Game {
   match from {
-    :level(index) => Game(puzzles[index])
-    :link(shared) => Game(shared)
+    :level(index) => Game(puzzles[index], slides: kept_try(from, puzzles[index]).slides)
+    :link(shared) => Game(shared, slides: kept_try(from, shared).slides)
     :free(layout) => Game.free(Board(layout), slides: @patterns.value.left_on(layout))
   }
+}
+
+// Each level's try is saved under its title, and all links share one name.
+fn try_name(from: Source) -> Text {
+  if from is :level(index) { levels[index].title } else { "link" }
+}
+
+fn kept_try(from: Source, on_puzzle: Puzzle) -> Try {
+  tries.resumed(on_puzzle, saved_tries.load(try_name(from)))
+}
+
+fn hints_kept(from: Source) -> Size { kept_try(from, @game.puzzle else return 0).hints_taken }
+
+// Only a change is saved, so a tab that merely opens or leaves a puzzle erases nothing.
+fn keep_try() {
+  saved_tries.save(
+    try_name(@source),
+    Try(@puzzle else return, slides: Slides(@slides), hints_taken: @hints_taken),
+  )
+}
+
+// It takes a slide or a hint for a link to replace the one that's kept. An undo or a win doesn't.
+fn is_kept() -> Bool {
+  :link(shared) = @source else return true
+  saved_tries.load(try_name(@source)) is some(it) and it.is_on(shared)
 }
 
 // Whatever changes the slides in free play, they're saved.
@@ -100,11 +142,14 @@ pub fn open(next: Source) {
   @source = next
   @game = new_game(next)
   @plan = first_plan
-  @hints_taken = 0
+  @hints_taken = hints_kept(next)
 }
 
 pub fn take_hint() {
-  if @has_hint { @hints_taken += 1 }
+  if not @has_hint { return }
+
+  @hints_taken += 1
+  keep_try()
 }
 
 pub fn line_up(slide: Slide) {
@@ -112,7 +157,10 @@ pub fn line_up(slide: Slide) {
 }
 
 pub fn launch() {
-  if @can_slide { @game.slide(@plan) }
+  if not @can_slide { return }
+
+  @game.slide(@plan)
+  keep_try()
 }
 
 pub fn skip_ahead() { advance(@game.ticks_left) }
@@ -121,9 +169,25 @@ fn advance(ticks: Size) {
   if @phase == :resting { return }
 
   @game.advance(ticks)
-  if @score is some(earned) and @source is :level(index) {
-    @saved.change(it => it.note(levels[index].title, earned))
+  judge()
+}
+
+// A slide that was left playing out comes back settled, and hasn't been scored yet.
+task judge_kept_try {
+  restart on @source
+
+  if not @slides.is_empty() { judge() }
+}
+
+fn judge() {
+  earned = @score else return
+
+  // A win stays on show, but its puzzle next opens bare.
+  if @is_solved and is_kept() and @puzzle is some(won) {
+    saved_tries.save(try_name(@source), Try(won))
   }
+
+  if @source is :level(index) { @saved.change(it => it.note(levels[index].title, earned)) }
 }
 
 pub fn undo() { rewind(max(0, @slides.size - 1)) }
@@ -134,6 +198,7 @@ pub fn start_over() { rewind(0) }
 fn rewind(kept: Size) {
   @plan = @slides.get(kept) else return
   @game.rewind(kept)
+  if is_kept() { keep_try() }
 }
 
 task keep_time {

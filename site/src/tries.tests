@@ -1,4 +1,4 @@
-import test_tabs { BrowserTab, open_tab, wait }
+import test_tabs { BrowserTab, open_blank_tab, open_tab, wait }
 import ./player {
   hints, line_up, notice, pick_level, play_out, slides_made, solve_first_puzzle, standings, tally,
   title,
@@ -86,4 +86,97 @@ test "the link that's kept is the last with a slide or a hint, whatever is undon
   expect hints(other).is_empty()
   tab.reload()
   expect shown(tab) == "A friend's puzzle, 1 made, 20 of 59 match"
+}
+
+test "on one puzzle, the latest change is kept, and looking on, settling or leaving isn't one" {
+  set_time_limit(120s)
+  (tab, other) = (open_tab("/"), open_tab("/"))
+  tab.click("Slide")
+  other.click("Hint")
+  tab.click("Skip ahead")
+  pick_level(tab, "2. Millrace")
+  pick_level(tab, "1. First Pass")
+  expect slides_made(tab).is_empty() and hints(tab).size == 1
+
+  // The other tab has no slide to undo.
+  play_out(tab)
+  other.press("z")
+  other.reload()
+  expect shown(other) == "First Pass, 1 made, 20 of 59 match"
+}
+
+test "a try that's started over keeps its hints, and earns no score" {
+  tab = open_tab("/")
+  tab.click("Hint")
+  tab.click("Slide")
+  tab.click("Start over")
+  tab.reload()
+  expect slides_made(tab).is_empty() and hints(tab).size == 1
+  expect tab.stored(:local, "progress") is none
+}
+
+test "a reload comes back to the level that was played last, though another was opened since" {
+  set_time_limit(120s)
+  (tab, other) = (open_tab("/"), open_tab("/"))
+  pick_level(other, "2. Millrace")
+  play_out(tab)
+  tab.reload()
+  expect shown(tab) == "First Pass, 1 made, 20 of 59 match"
+}
+
+// This is a try on First Pass, as the page saves it.
+fn saved_try(slides: Str, hints_taken: Int = 0) -> Text {
+  puzzle = `"layout":"furrows","recording":[{"gate":7,"aim":-3}]`
+  "\{{puzzle},\"slides\":[{slides}],\"hints_taken\":{hints_taken}}"
+}
+
+test "a saved try that can't be read, or is another puzzle's, is ignored and costs nothing else" {
+  set_time_limit(120s)
+  slide = `{"gate":6}`
+  (text, count) = each(
+    (saved_try(slide), 1),
+    (saved_try(slide).first_bytes(30), 0),
+    (saved_try([slide, slide, slide, slide].join(",")), 0),
+    (saved_try(`{"gate":13}`), 0),
+    (saved_try(slide, hints_taken: -1), 0),
+    (saved_try(slide).replace("furrows", "rings"), 0),
+    (saved_try(slide).replace("-3", "-4"), 0),
+  )
+
+  // The score and the pattern are as the page saved them before it kept tries.
+  tab = open_tab("/?puzzle=rings-344")
+  tab.store(:local, "progress", `{"bests":{"Millrace":{"matches":60,"total":60}}}`)
+  tab.store(:local, "patterns", `{"slides":{"furrows":[{"gate":1},{"gate":2}]}}`)
+  tab.store(:local, "last_level", "?")
+  tab.store(:local, "try/First Pass", text)
+  tab.click("Hint")
+  tab.visit("/")
+  expect title(tab) == "First Pass" and slides_made(tab).size == count
+
+  solve_first_puzzle(tab)
+  expect (tab.stored(:local, "progress") else "").contains(`"Millrace":{"matches":60,"total":60}`)
+  tab.click("Free play")
+  expect slides_made(tab).size == 2
+  tab.visit("/?puzzle=rings-344")
+  expect hints(tab).size == 1
+}
+
+test "with storage full, the player is told once, and a try lasts until another tab saves a later one" {
+  set_time_limit(120s)
+  tab = open_blank_tab()
+  tab.set_storage_full(true)
+  tab.visit("/")
+  expect not tab.screen().contains("save")
+  tab.click("Hint")
+  play_out(tab)
+  expect tab.screen().split_text("This browser won't save your try").list().size == 2
+  pick_level(tab, "2. Millrace")
+  pick_level(tab, "1. First Pass")
+  expect shown(tab) == "First Pass, 1 made, 20 of 59 match" and hints(tab).size == 1
+
+  pick_level(tab, "2. Millrace")
+  tab.set_storage_full(false)
+  tab.store(:local, "try/First Pass", saved_try(`{"gate":1},{"gate":2}`))
+  pick_level(tab, "1. First Pass")
+  expect slides_made(tab).size == 2
 }
