@@ -55,6 +55,23 @@ test "a winning slide that's cut short comes back settled and scored, and then i
   expect shown(tab) == "First Pass, 0 made, 19 of 59 match" and hints(tab).is_empty()
 }
 
+test "Back returns to a friend's link and its try, which no level on that table shares" {
+  set_time_limit(120s)
+  tab = open_tab("/?puzzle=rings-344-579")
+  expect tally(tab) == "32 of 60 match"
+  line_up(tab, 3, -3)
+  play_out(tab)
+  expect tally(tab) == "46 of 60 match"
+  pick_level(tab, "2. Millrace")
+  expect shown(tab) == "Millrace, 0 made, 24 of 60 match"
+  pick_level(tab, "10. Riptide")
+  tab.back()
+  expect shown(tab) == "A friend's puzzle, 1 made, 46 of 60 match"
+  tab.reload()
+  expect shown(tab) == "A friend's puzzle, 1 made, 46 of 60 match"
+  expect standings(tab) == List.filled(12, "Not tried")
+}
+
 test "tabs on different puzzles each keep their try" {
   set_time_limit(120s)
   (tab, other) = (open_tab("/"), open_tab("/"))
