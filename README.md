@@ -32,6 +32,9 @@ There are twelve puzzles on six tables, and the browser keeps your best score on
 **Free play**, your own slides become a puzzle that you can send as a link, and the browser keeps
 the pattern that you left on each table.
 
+Once you move on from a friend's link, Back returns to it, and a reload doesn't. No other move adds a
+step for Back. Forward from the link opens what an address with no link does.
+
 ## What's kept of a try
 
 A try is a puzzle's slides and the hints taken.
@@ -92,7 +95,7 @@ The proofs stop at those files. These are only tested:
   saved, with other tabs open too. That each table keeps its pattern, and that tabs share it.
 - Saving and finding tries, and all else under "What's kept of a try". Two tabs take drawn walks through
   the page, and have to show what a model of games played by hand does.
-- A link's text, which scuffs light up, the gestures, the keys, the hints and the advice's words.
+- Back and Forward, a link's text, which scuffs light up, the gestures, the keys, the hints and the advice's words.
 - What's drawn. Tests read back the needles, at rest and swinging, and the chains, misses, scuffs, magnet
   and wake. They read the SVG and not its pixels, so the style sheets are mostly unchecked.
 

@@ -26,7 +26,9 @@ live patterns = storage.slot("patterns", Patterns {}, on.outside_change: follow_
 // The title of the level that was last opened or played, in any tab.
 live last_level = storage.slot("last_level", "", shows_notice: false)
 
-pub var source = first_source()
+live linked = code.decode(router.query("puzzle") else "")
+
+pub var source = addressed_source()
 pub var game = new_game(@source)
 
 // The slide that's being lined up.
@@ -61,8 +63,9 @@ fn unsolved_level(from: Int) -> Int? {
   try order.first_where(index => not @progress.is_solved(levels[index].title))
 }
 
-fn first_source() -> Source {
-  if code.decode(router.query("puzzle") else "") is some(shared) { return :link(shared) }
+fn addressed_source() -> Source {
+  if @linked is some(shared) { return :link(shared) }
+
   last = @last_level.value
   if levels.find_where(level => level.title == last) is some(index)
       and not @progress.is_solved(last) {
@@ -70,6 +73,13 @@ fn first_source() -> Source {
   }
 
   :level(unsolved_level(from: 0) else 0)
+}
+
+// Back and Forward lead to a link and away from it.
+task follow_address {
+  restart on @linked
+
+  if @linked is not none or @source is :link(_) { put_on_table(addressed_source()) }
 }
 
 task remember_level {
@@ -136,8 +146,18 @@ fn follow_other_tab() {
 pub fn open(next: Source) {
   if next == @source { return }
 
-  // A reload shouldn't bring back a link's puzzle once the player has moved on.
-  if router.query("puzzle") is not none { router.replace("/") }
+  // Once the player has moved on from a link, Back returns to it and a reload doesn't.
+  if @source is :link(_) {
+    router.step("/")
+  } else if router.query("puzzle") is not none {
+    router.replace("/")
+  }
+
+  put_on_table(next)
+}
+
+fn put_on_table(next: Source) {
+  if next == @source { return }
 
   @source = next
   @game = new_game(next)
