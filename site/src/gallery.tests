@@ -1,7 +1,7 @@
 import test_tabs { css, open_tab, wait }
 import ./player {
-  gate_and_aim, line_up, notice, pick_level, play_out, slides_made, solve_first_puzzle, standings,
-  tally, title,
+  gate_and_aim, hints, line_up, notice, pace_and_spin, pick_level, play_out, slides_made,
+  solve_first_puzzle, standings, tally, title,
 }
 
 with test_tabs
@@ -131,4 +131,14 @@ test "a win counts and lasts, even if the saved best is from a table of another 
   line_up(tab, 7, aim)
   play_out(tab)
   expect standings(tab)[0] == "Solved"
+}
+
+test "a double click on a tile opens its puzzle, and does no more" {
+  set_time_limit(120s)
+  tab = open_tab("/")
+  tab.click("Puzzles")
+  tab.double_click(css(".tile", showing: "6. Second Plowing"))
+  expect title(tab) == "Second Plowing" and gate_and_aim(tab) == ["6 o'clock", "straight"]
+  expect pace_and_spin(tab) == ["Gentle", "Clockwise"]
+  expect slides_made(tab).is_empty() and hints(tab).is_empty()
 }

@@ -34,6 +34,10 @@ pub fn notice(tab: BrowserTab) -> Text { tab.texts(css(".message")).join("") }
 
 pub fn gate_and_aim(tab: BrowserTab) -> List<Text> { tab.texts(css(".setting")) }
 
+pub fn pace_and_spin(tab: BrowserTab) -> List<Text> {
+  tab.texts(css(`.segmented [aria-pressed="true"]`))
+}
+
 pub fn slides_made(tab: BrowserTab) -> List<Text> { tab.texts(css(".slides .used span")) }
 
 pub fn hints(tab: BrowserTab) -> List<Text> { tab.texts(css(".hint")) }
