@@ -1,0 +1,78 @@
+import test_tabs { BrowserTab, css, open_tab, wait }
+import ./player { gate_and_aim, hints, pace_and_spin, slides_made }
+
+with test_tabs
+
+// This is a little left of the target's middle, where a press would move either slider.
+fn point_on(tab: BrowserTab, target: Str) -> (F64, F64) {
+  box = tab.bounding_box(target)
+  (box.x + box.width * 0.3, box.y + box.height / 2.0)
+}
+
+// A step needs a target, which is the dialog if one is open, and a point from its corner.
+fn locate(tab: BrowserTab, x: F64, y: F64) -> (Text, F64, F64) {
+  target = if tab.count(css("dialog")) == 0 { css("html") } else { css("dialog") }
+  box = tab.bounding_box(target)
+  (target, x - box.x, y - box.y)
+}
+
+fn tap_at(tab: BrowserTab, x: F64, y: F64) {
+  (target, across, down) = locate(tab, x, y)
+  tab.finger_down(target, across, down)
+  tab.finger_up()
+}
+
+fn click_at(tab: BrowserTab, x: F64, y: F64) {
+  (target, across, down) = locate(tab, x, y)
+  tab.point_at(target, across, down)
+  tab.pointer_down()
+  tab.pointer_up()
+}
+
+test "whatever lies under a dialog, a double click or tap that closes the dialog leaves it alone" {
+  set_time_limit(5m)
+  (opener, is_touch) = (each("Puzzles", "How to play"), each(false, true))
+  tab = open_tab("/")
+  for target in [
+    css(".tabletop"),
+    css(".gate", text: "9"),
+    "Gate",
+    "Aim",
+    "Brisk",
+    "Slide",
+    "Hint",
+  ] {
+    (x, y) = point_on(tab, target)
+    tab.click(opener)
+    wait(1s)
+
+    // A finger doesn't come down twice in just the same place.
+    if is_touch {
+      tap_at(tab, x, y)
+      wait(200ms)
+      tap_at(tab, x + 8.0, y + 5.0)
+    } else {
+      (dialog, across, down) = locate(tab, x, y)
+      tab.point_at(dialog, across, down)
+      tab.double_click(dialog)
+    }
+
+    tab.press("escape")
+    wait(1s)
+    expect (target, gate_and_aim(tab)) == (target, ["6 o'clock", "straight"])
+    expect pace_and_spin(tab) == ["Gentle", "Clockwise"]
+    expect slides_made(tab).is_empty() and hints(tab).is_empty()
+  }
+}
+
+test "after a click on a tile, one that's later or somewhere else does aim" {
+  set_time_limit(120s)
+  (pause, distance) = each((600ms, 0.0), (0ms, 60.0))
+  tab = open_tab("/")
+  tab.click("Puzzles")
+  (x, y) = point_on(tab, css(".tile", showing: "6. Second Plowing"))
+  click_at(tab, x, y)
+  wait(pause)
+  click_at(tab, x + distance, y)
+  expect gate_and_aim(tab)[1].ends_with("° right")
+}
