@@ -86,7 +86,10 @@ test "wherever the player goes, each table keeps just the slides that they left 
     }
 
     // A slide in a puzzle is no part of a pattern, even on the same table.
-    if visit.detour is :puzzle | :link { play_out(tab) }
+    if visit.detour is :puzzle | :link {
+      if tab.is_disabled("Slide") { tab.click("Start over") }
+      play_out(tab)
+    }
 
     go_to(tabs[0], layout)
     expect slides_made(tabs[0]) == pattern
