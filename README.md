@@ -35,6 +35,9 @@ the pattern that you left on each table.
 Once you move on from a friend's link, Back returns to it, and a reload doesn't. No other move adds a
 step for Back. Forward from the link opens what an address with no link does.
 
+A double click or tap that closes a dialog does just what a single one does. For half a second, another
+press on that spot is ignored.
+
 ## What's kept of a try
 
 A try is a puzzle's slides and the hints taken.

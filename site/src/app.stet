@@ -3,6 +3,7 @@ import icons { Icon }
 import widgets/toasts
 import ./chimes
 import ./controls { Controls }
+import ./double_press { Shield }
 import ./gallery { Gallery }
 import ./goal { Goal }
 import ./help { Help }
@@ -30,6 +31,7 @@ view Page() {
     </main>
     if @shows_gallery { <Gallery on.close={@shows_gallery = false}/> }
     if @shows_help { <Help on.close={@shows_help = false}/> }
+    <Shield/>
     <toasts.ToastList/>
   </div>
 }

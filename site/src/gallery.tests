@@ -140,5 +140,5 @@ test "a double click on a tile opens its puzzle, and does no more" {
   tab.double_click(css(".tile", showing: "6. Second Plowing"))
   expect title(tab) == "Second Plowing" and gate_and_aim(tab) == ["6 o'clock", "straight"]
   expect pace_and_spin(tab) == ["Gentle", "Clockwise"]
-  expect slides_made(tab).is_empty() and hints(tab).is_empty()
+  expect slides_made(tab).is_empty() and hints(tab).is_empty() and tab.is_focused("Puzzles")
 }

@@ -1,12 +1,13 @@
 // A player wanders between puzzles in two tabs. The model keeps each try as the very game that was
 // played by hand, and the page has to show the same.
 import random
-import test_tabs { BrowserTab, open_tab }
+import test_tabs { BrowserTab, css, open_tab }
 import ./catalog { levels, puzzles }
 import ./code
 import ./game { Game }
-import ./player { hints, line_up, needles_drawn, pick_level, slides_made, standings, tally, title }
+import ./player { hints, line_up, pick_level, slides_made, standings, tally, title }
 import ./slide { Slide }
+import ./svg
 import ./wording { hint_text, slide_text }
 
 with test_tabs
@@ -120,9 +121,12 @@ fn expect_shown(tab: BrowserTab, played: Played) {
 
   score = game.score() else return
   expect tally(tab) == "{score.matches} of {score.total} match"
-  for i, drawn in needles_drawn(tab, ".tabletop", game.board) {
-    expect drawn.distance(game.frame()[i]) < 0.001
-  }
+  needles = List.filled_by(score.total, i => {
+    transform = "{svg.move_to(game.board.pivots[i])} {svg.turn_to(game.frame()[i])}"
+    ".tabletop .needle[transform='{transform}']"
+  })
+
+  expect tab.count(css(needles.join(", "))) == score.total
 }
 
 type Detour = stay | level | link | free_play | reload | other_tab
