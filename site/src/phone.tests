@@ -1,5 +1,5 @@
 import test_tabs { BoundingBox, BrowserTab, css, open_blank_tab, wait }
-import ./player { notice, tally }
+import ./player { line_up, notice, play_out, tally }
 
 with test_tabs
 
@@ -67,4 +67,47 @@ test "on a phone, all that a puzzle needs is in view, from before a miss until a
   phone.press("zeaaasf")
   expect phone.tab.is_visible("Next puzzle")
   phone.expect_all_in_view()
+}
+
+// Each is an address, and then the keys that lead to each advice in turn.
+const tours: List<(Text, List<(Text, Text)>)> = [
+  ("/", [("eaaaw", "That follows part"), ("wrsf", "That was the right course")]),
+  ("/?puzzle=rings-512", [("eeew", "That course fits the scuffs, but")]),
+  (
+    "/?puzzle=rings-344-579",
+    [
+      ("", "Match the picture"),
+      ("qqqaaa", "That course fits the scuffs."),
+      ("s", "The magnet is on the glass"),
+      ("fq", "So far"),
+      ("qdddddwsf", "Slide 2 followed a track"),
+      ("zwsf", "Slide 2 wasn't one"),
+      ("sf", "That's all three"),
+      ("zzwrsf", "Every needle matches"),
+    ],
+  ),
+]
+
+test "whatever the advice, nothing is covered or out of view, and the table stays put" {
+  set_time_limit(120s)
+  (address, steps) = each(tours)
+  phone = open_phone(address, each(phones), true)
+  for (letters, advice) in steps {
+    phone.press(letters)
+    expect notice(phone.tab).starts_with(advice)
+    phone.expect_all_in_view()
+  }
+}
+
+test "on a phone, the other controls can be reached, and nothing scrolls sideways" {
+  set_time_limit(120s)
+  tab = open_phone("/", each(phones[..] + [(320, 568), (667, 375)]), true).tab
+  line_up(tab, 3, -3, spin: "Counterclockwise")
+  tab.click("Hint")
+  expect not tab.overflows_horizontally(css("html"))
+  tab.click("Free play")
+  play_out(tab)
+  tab.click("Copy link")
+  tab.click("Start over")
+  expect not tab.overflows_horizontally(css("html"))
 }
