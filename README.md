@@ -38,6 +38,11 @@ step for Back. Forward from the link opens what an address with no link does.
 A double click or tap that closes a dialog does just what a single one does. For half a second, another
 press on that spot is ignored.
 
+On a phone of 390x664, 390x800 or 844x390, a puzzle shows these together without scrolling: the whole
+table, at least 300 pixels across, the picture, the tally, the advice with its button, Pace, Spin, Slide
+and Undo. The table stays put as the advice changes. The Gate and Aim sliders and the list of slides
+come below, and nothing scrolls sideways.
+
 ## What's kept of a try
 
 A try is a puzzle's slides and the hints taken.
@@ -99,6 +104,8 @@ The proofs stop at those files. These are only tested:
 - Saving and finding tries, and all else under "What's kept of a try". Two tabs take drawn walks through
   the page, and have to show what a model of games played by hand does.
 - Back and Forward, a link's text, which scuffs light up, the gestures, the keys, the hints and the advice's words.
+- That it fits those three phones with every advice, and that a double click or tap doesn't fall through
+  a dialog. These run in Chromium, and no real phone has been tried.
 - What's drawn. Tests read back the needles, at rest and swinging, and the chains, misses, scuffs, magnet
   and wake. They read the SVG and not its pixels, so the style sheets are mostly unchecked.
 

@@ -22,9 +22,23 @@ main {
 .goal { grid-area: goal }
 .play { grid-area: play; align-self: start; --gap: 0.75rem; outline: none }
 
-@media (width < 52rem) {
-  .page { padding-inline: 0.625rem }
+/* A phone, upright or on its side. The window alone sizes the table, so that the advice can't move
+   it, and by svh, so that a toolbar which slides away can't either. */
+@media (width < 52rem), (width < 62rem) and (height < 30rem) {
+  .page { padding: 0.125rem 0.625rem 1rem }
+  header { margin-bottom: 0 }
   .tool { padding-inline: 0.5rem }
   .tool span { display: none }
-  main { grid-template: "goal" "stage" "play" / minmax(0, 34rem); gap: 0.625rem }
+  main { grid-template: "goal" "stage" "play" / minmax(0, 34rem); gap: 0.25rem }
+  .stage { justify-self: center; width: min(100%, max(19.25rem, 100svh - 28rem)) }
+  .play { --gap: 0.375rem }
+}
+
+@media (36rem <= width < 62rem) and (height < 30rem) {
+  main {
+    grid-template: "stage goal" auto "stage play" 1fr / min(100svh - 3.5rem, 48vw) minmax(0, 28rem);
+    column-gap: 1rem;
+  }
+
+  .stage { position: sticky; top: 0.25rem; align-self: start; width: 100% }
 }

@@ -1,13 +1,12 @@
-.settings {
+.settings, .sliders {
   display: grid;
   grid-template-columns: auto minmax(0, 1fr) 4.5rem;
   align-items: center;
   gap: 0.5rem 0.75rem;
-  min-width: 0;
-  margin: 0;
-  padding: 0;
-  border: 0;
 }
+
+.settings { min-width: 0; margin: 0; padding: 0; border: 0 }
+.sliders, .choices { display: contents }
 
 label, .name { color: var(--muted-foreground); font-size: 0.85rem; font-weight: 400 }
 input { width: 100%; height: 1.75rem; min-height: 0 }
@@ -20,7 +19,14 @@ input { width: 100%; height: 1.75rem; min-height: 0 }
 .actions button { min-height: 2.6rem }
 .actions .primary { flex: 1 }
 
-/* On a phone, the buttons stay in reach while the table is in view. */
-@media (width < 52rem) {
-  .actions { position: sticky; bottom: 0; padding-block: 0.4rem; background: #090e13 }
+/* On a phone, Pace and Spin share a row. The sliders come last, since a finger can do their job on
+   the table. */
+@media (width < 52rem), (width < 62rem) and (height < 30rem) {
+  .settings { display: contents }
+  .sliders { display: grid; order: 1; row-gap: 0.25rem }
+  .choices { display: grid; grid: auto auto / auto-flow auto; gap: 0 0.5rem }
+  .name { font-size: 0.75rem; line-height: 1rem }
+  .segmented { grid-column: auto }
+  .segmented button { flex-basis: auto; padding-inline: 0.25rem; font-size: 0.85rem }
+  .actions button { padding-inline: 0.75rem }
 }

@@ -24,52 +24,56 @@ view Settings() {
   plan = session.plan
 
   <fieldset class="settings" aria-label="The next slide" disabled={not session.can_slide}>
-    <label for="gate">"Gate"</label>
-    <input
-      id="gate"
-      type="range"
-      min="1"
-      max="12"
-      aria-valuetext={gate_text(plan.gate)}
-      value={plan.gate}
-      on.input={session.line_up(Slide { ..session.plan, gate: value })}
-    />
-    <span class="setting">{gate_text(plan.gate)}</span>
+    <div class="sliders">
+      <label for="gate">"Gate"</label>
+      <input
+        id="gate"
+        type="range"
+        min="1"
+        max="12"
+        aria-valuetext={gate_text(plan.gate)}
+        value={plan.gate}
+        on.input={session.line_up(Slide { ..session.plan, gate: value })}
+      />
+      <span class="setting">{gate_text(plan.gate)}</span>
 
-    <label for="aim">"Aim"</label>
-    <input
-      id="aim"
-      type="range"
-      min={-max_aim}
-      max={max_aim}
-      aria-valuetext={aim_text(plan.aim)}
-      value={plan.aim}
-      on.input={session.line_up(Slide { ..session.plan, aim: value })}
-    />
-    <span class="setting">{aim_text(plan.aim)}</span>
-
-    <span class="name">"Pace"</span>
-    <div class="segmented" role="group" aria-label="Pace">
-      for pace in Pace.all {
-        <button
-          aria-pressed={plan.pace == pace}
-          on.click={session.line_up(Slide { ..session.plan, pace })}
-        >
-          {pace.label}
-        </button>
-      }
+      <label for="aim">"Aim"</label>
+      <input
+        id="aim"
+        type="range"
+        min={-max_aim}
+        max={max_aim}
+        aria-valuetext={aim_text(plan.aim)}
+        value={plan.aim}
+        on.input={session.line_up(Slide { ..session.plan, aim: value })}
+      />
+      <span class="setting">{aim_text(plan.aim)}</span>
     </div>
 
-    <span class="name">"Spin"</span>
-    <div class="segmented" role="group" aria-label="Spin">
-      for spin in Spin.all {
-        <button
-          aria-pressed={plan.spin == spin}
-          on.click={session.line_up(Slide { ..session.plan, spin })}
-        >
-          {spin.label}
-        </button>
-      }
+    <div class="choices">
+      <span class="name">"Pace"</span>
+      <div class="segmented" role="group" aria-label="Pace">
+        for pace in Pace.all {
+          <button
+            aria-pressed={plan.pace == pace}
+            on.click={session.line_up(Slide { ..session.plan, pace })}
+          >
+            {pace.label}
+          </button>
+        }
+      </div>
+
+      <span class="name">"Spin"</span>
+      <div class="segmented" role="group" aria-label="Spin">
+        for spin in Spin.all {
+          <button
+            aria-pressed={plan.spin == spin}
+            on.click={session.line_up(Slide { ..session.plan, spin })}
+          >
+            {spin.label}
+          </button>
+        }
+      </div>
     </div>
   </fieldset>
 }

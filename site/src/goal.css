@@ -26,8 +26,11 @@ label { margin-top: 0.75rem }
 .tally strong { display: block; font: 400 3.2rem/1 var(--font-heading); font-variant-numeric: lining-nums }
 .tally.perfect { color: var(--brass) }
 
-@media (width < 52rem) {
-  .brief { grid-template-columns: 9.5rem auto; justify-content: center }
-  .tally { margin-top: 0.3rem }
+@media (width < 52rem), (width < 62rem) and (height < 30rem) {
+  .brief { grid-template-columns: clamp(7rem, 100svh - 41rem, 9.5rem) minmax(0, 11rem); justify-content: center }
+  h2 { font-size: 1.25rem }
+  p { margin: 0 }
+  .blank { padding: 0.5rem }
+  .tally { margin-top: 0.15rem }
   .tally strong { display: inline; font-size: 2rem }
 }

@@ -36,3 +36,10 @@
 .slides li.used { color: var(--ivory) }
 .slides li.used::before { background: var(--brass); color: #1c1408 }
 .hint { color: var(--brass) }
+
+@media (width < 52rem), (width < 62rem) and (height < 30rem) {
+  .notice { min-height: 3.75rem; padding-block: 0.125rem }
+  .message { font-size: 0.85rem; line-height: 1.3 }
+  .solved .message { font-size: 1.15rem }
+  .slides { order: 1 }
+}
