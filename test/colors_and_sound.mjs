@@ -101,8 +101,18 @@ async function scuffsTurnGold() {
   assert.deepEqual(await tab.colors(".scuff .haze", "stroke"), Array(5).fill(gold));
 }
 
+async function eachDirectionHasItsOwnColor() {
+  const tab = await openTab();
+  await tab.click("How to play");
+  await tab.until(() => document.querySelector(".rose") !== null);
+  const colors = await tab.colors(".rose .head", "fill");
+  assert.equal(colors.length, 8);
+  assert.deepEqual([...new Set(colors)], colors);
+}
+
 try {
   await scuffsTurnGold();
+  await eachDirectionHasItsOwnColor();
 } finally {
   chromium.stdio[3].end();
   await exited;
