@@ -4,10 +4,10 @@ A puzzle in a web page. Dozens of compass needles lie under glass, holding one a
 whirls. Slide a spinning magnet over them, bending it round iron studs, and leave them as they're
 pictured in three slides or fewer.
 
-    stet run --watch    # serves it at http://127.0.0.1:8080
-    stet test           # runs the tests, some of them in Chromium
-    stet prove          # proves the claims
-    stet release        # writes the site to site/dist
+    stet run --watch       # serves it at http://127.0.0.1:8080
+    stet test --scripts    # runs the tests, many of them in Chromium
+    stet prove             # proves the claims
+    stet release           # writes the site to site/dist
 
 It's written in Stet, whose pages are experimental. It has been tried only in Chromium.
 
@@ -107,9 +107,10 @@ The proofs stop at those files. These are only tested:
 - That it fits those three phones with every advice, and that a double click or tap doesn't fall through
   a dialog. These run in Chromium, and no real phone has been tried.
 - What's drawn. Tests read back the needles, at rest and swinging, and the chains, misses, scuffs, magnet
-  and wake. They read the SVG and not its pixels, so the style sheets are mostly unchecked.
-
-The sound is tested only for not breaking the page. Nobody has listened to it.
+  and wake. They read the SVG and not its pixels, so most of the styling is unchecked.
+- That scuffs are white and turn gold, that the eight directions have eight colors, and that notes start
+  with Sound on and none with it off. A page test can't observe these, so test/colors_and_sound.mjs asks
+  Chromium, and runs only with `--scripts`. Nobody has listened to the sound.
 
 ## The code
 

@@ -110,9 +110,39 @@ async function eachDirectionHasItsOwnColor() {
   assert.deepEqual([...new Set(colors)], colors);
 }
 
+// Wins First Pass without skipping ahead, and counts the notes before the win and after it.
+async function notesOfAWin(clicksOnSound) {
+  const tab = await openTab();
+  await tab.run(() => {
+    window.notes = { swinging: 0, won: 0 };
+    const start = AudioScheduledSourceNode.prototype.start;
+    AudioScheduledSourceNode.prototype.start = function (...when) {
+      window.notes[document.querySelector(".tally.perfect") ? "won" : "swinging"] += 1;
+      start.apply(this, when);
+    };
+  });
+
+  for (let i = 0; i < clicksOnSound; i++) await tab.click("Sound");
+  await tab.press(winningKeys + "s");
+  await tab.until(() => document.querySelector(".tally.perfect") !== null);
+
+  // The winning scale takes just over half a second.
+  await sleep(2000);
+  return tab.run(() => window.notes);
+}
+
+async function notesStartOnlyWithSoundOn() {
+  assert.deepEqual(await notesOfAWin(2), { swinging: 0, won: 0 });
+
+  // This shows that a note would have been counted. The scale's first may come before the tally.
+  const { swinging, won } = await notesOfAWin(1);
+  assert(swinging > 1 && won > 0, `with Sound on, the notes were ${swinging} and ${won}`);
+}
+
 try {
   await scuffsTurnGold();
   await eachDirectionHasItsOwnColor();
+  await notesStartOnlyWithSoundOn();
 } finally {
   chromium.stdio[3].end();
   await exited;
