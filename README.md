@@ -95,7 +95,7 @@ The proofs stop at those files. These are only tested:
 - That the page runs 60 ticks a second on slow and fast screens, which makes the settling period
   five seconds, and waits while it's hidden. **Skip ahead** runs the remaining ticks at once.
 - That the page's JavaScript gets the same pictures as the build. Page tests win all twelve levels,
-  and read back the six links' pictures, in a simulated browser.
+  and read back the six links' pictures.
 - That in those twelve, the needles have really stopped, no recorded slide can be left out, and the
   scuffs fit just one gate, aim and pace. A link's four scuffs for each slide fit just one gate and aim,
   and the page says if the pace is wrong. It may have a slide to spare, or needles that haven't stopped.
@@ -115,7 +115,8 @@ The proofs stop at those files. These are only tested:
 ## The code
 
 The rules have no vars or views. Read them in the order vector, compass, slide, needles, board, puzzle
-and game, and then tries. session.stet holds the page's state, and app.stet puts its views together.
+and game, and then tries. session.stet holds the page's state, saved_tries.stet keeps tries in the
+browser, and app.stet puts the views together.
 
 catalog.stet lists the levels' slides, which scout/main.stet found. The needles are chaotic, so any
 change to the physics or a table would change its pictures, those of links included. That isn't

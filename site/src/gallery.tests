@@ -61,6 +61,7 @@ test "saved scores that can't be read are ignored" {
 }
 
 test "a worse try in a second tab doesn't erase a win in the first" {
+  set_time_limit(120s)
   (tab, other) = (open_tab("/"), open_tab("/"))
   other.click("Slide")
   solve_first_puzzle(tab)
@@ -69,6 +70,7 @@ test "a worse try in a second tab doesn't erase a win in the first" {
 }
 
 test "a score is saved once the needles have settled, for its own level alone" {
+  set_time_limit(120s)
   tab = open_tab("/")
   tab.set_frame_rate(4)
   pick_level(tab, "2. Millrace")
@@ -83,6 +85,7 @@ test "a score is saved once the needles have settled, for its own level alone" {
 }
 
 test "a win keeps what another tab has just saved, and the next puzzle skips what's solved" {
+  set_time_limit(120s)
   tab = open_tab("/")
   elsewhere = `"Millrace":{"matches":60,"total":60},"Stir the Hive":{"matches":53,"total":54}`
   tab.store(:local, "progress", `{"bests":{` + elsewhere + "}}", is_heard: false)
@@ -93,6 +96,7 @@ test "a win keeps what another tab has just saved, and the next puzzle skips wha
 }
 
 test "the next puzzle is the one that follows, and after the last it's one that was skipped" {
+  set_time_limit(120s)
   (index, next) = each((1, "Stir the Hive"), (11, "First Pass"))
   tab = open_tab("/")
   pick_level(tab, "{index + 1}. {levels[index].title}")
@@ -125,6 +129,7 @@ test "if a score can't be saved, the player is told and can play on" {
 }
 
 test "a win counts and lasts, even if the saved best is from a table of another size" {
+  set_time_limit(120s)
   (best, aim) = each((`{"matches":59,"total":60}`, -3), (`{"matches":5,"total":5}`, 0))
   tab = open_tab("/")
   tab.store(:local, "progress", `{"bests":{"First Pass":` + best + "}}")

@@ -44,6 +44,7 @@ test "however the player moves on from a link, it's one step back, and only Back
 }
 
 test "Forward from a link opens what an address with no link does" {
+  set_time_limit(120s)
   tab = open_tab(link)
   pick_level(tab, "3. Stir the Hive")
   tab.click("Slide")

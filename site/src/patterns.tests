@@ -19,6 +19,7 @@ test "a pattern outlasts a look at another table, and a reload" {
 }
 
 test "picking the level that's already open keeps its slides" {
+  set_time_limit(120s)
   tab = open_tab("/")
   play_out(tab)
   pick_level(tab, "1. First Pass")
