@@ -25,8 +25,8 @@ from a gate onto the glass and let go. **How to play** lists the keys.
 
 One notch of aim can change half the needles, so the table gives clues. The slides that made the
 picture left white scuffs, which turn gold when your course follows them. Their spins and their order
-are yours to find. A needle that doesn't match is ringed, with a dot where it should point. Undo and
-hints are free, and any slides that match the picture win, whether or not they're the recorded ones.
+are yours to find. A needle that doesn't match is ringed, with a dot where it should point. Undo is
+free, hints cost only a medal, and any slides that match the picture win, whether or not they're the recorded ones.
 
 There are twelve puzzles on six tables, and the browser keeps your best score on each. In
 **Free play**, your own slides become a puzzle that you can send as a link, and the browser keeps
@@ -40,14 +40,44 @@ press on that spot is ignored.
 
 On a phone of 390x664, 390x800 or 844x390, a puzzle shows these together without scrolling: the whole
 table, at least 300 pixels across, the picture, the tally, the advice with its button, Pace, Spin, Slide
-and Undo. The table stays put as the advice changes. The Gate and Aim sliders and the list of slides
+and Undo, the newest hint, and a win's medal and streak. The table stays put as the advice changes. The Gate and Aim sliders and the list of slides
 come below, and nothing scrolls sideways.
+
+## The days
+
+Every date from 1 January 2027 on has a puzzle. **Today** opens the one for your local date, and is
+marked until that's won. **Puzzles** has a calendar, from which any day up to today opens.
+
+- Mondays and Tuesdays are made in one slide, Wednesdays to Fridays in two, and weekends in three. The
+  tables take turns daily in Free play's order, starting with Furrows.
+- Each is fair. Its needles have really stopped, and at least a third differ from the start. No recorded
+  slide can be left out, and one made in two or three can't be won in one. Each slide's four scuffs fit
+  just one gate, aim and pace.
+- A date gives everyone the same picture, for good. None is one of the twelve's, or comes twice within
+  365 days.
+- At midnight the open puzzle stays, and Today, the calendar and the streak move on.
+- After a day's win, Next puzzle opens the latest unwon day up to today. If there's none, it isn't offered.
+- While a day is open, the address is like `?day=2027-03-01`. A date that isn't out yet, is before 2027 or
+  isn't real gets a notice, and then what a bare address opens. With `puzzle` in the address, `day` is ignored.
+- The streak is the run of days, ending today or yesterday, each first won on its own date, going by the
+  local date when the win was scored. A late win earns its medal, but mends no streak.
+
+## Medals
+
+A win on a day or one of the twelve earns Gold with no hint, Silver if hints gave only starting gates,
+and Bronze if any gave a whole slide. Undo is free. Links and free play earn none.
+
+- Every hint taken on that puzzle in this browser before the win counts, in any tab, even if the try has
+  since lost it. A hint that's taken again, in another tab or try, gives nothing new, and costs no more.
+- The first win fixes the medal for good. Until then, a note by Hint says when the next would lower it.
+- A puzzle that was solved before there were medals stays "Solved", and its next win earns its medal.
+  Hints in a try that was saved then count.
 
 ## What's kept of a try
 
 A try is a puzzle's slides and the hints taken.
 
-- Each of the twelve keeps its try through reloads and visits elsewhere. So does one friend's link,
+- Each day and each of the twelve keeps its try through reloads and visits elsewhere. So does one friend's link,
   the last on which you made a slide or took a hint. Opening, undoing or winning another doesn't replace it.
 - A slide that was still playing out comes back settled, and is scored then.
 - A win stays on show, but its puzzle next opens bare, without hints. If you take back a slide of it
