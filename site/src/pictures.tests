@@ -6,10 +6,12 @@
 import codec
 import sha256 { Sha256 }
 import test_tabs { open_tab }
+import time { Date }
 import ./board { Board, Layout }
 import ./catalog { levels, puzzles }
 import ./code
 import ./compass { Direction, reading }
+import ./days
 import ./player { needles_drawn, pick_level }
 import ./slide { Pace, Slide, Spin }
 
@@ -81,7 +83,7 @@ test "a level's tile in the gallery shows its picture" with test_tabs {
   expect arrows(drawn.map(reading)) == level_pictures[6].1
 }
 
-fn every_slide() -> List<Slide> {
+pub fn every_slide() -> List<Slide> {
   var slides = List<Slide>()
   for gate in 1..=12 {
     for aim in -10..=10 {
@@ -107,4 +109,15 @@ test "every first slide, on every table, leaves the needles just as it always ha
   }
 
   expect codec.hex(hash.digest()[..8]) == fingerprint(board.layout)
+}
+
+test "every day keeps its slides and its picture, through a turn of the almanac and into the next" {
+  set_time_limit(10m)
+  var hash = Sha256()
+  for day in days.first_day.through(Date { year: 2028, month: 1, day: 31 }) {
+    puzzle = days.puzzle_for(day)
+    hash.add("{day},{code.encode(puzzle)},{arrows(puzzle.picture)};")
+  }
+
+  expect codec.hex(hash.digest()[..8]) == "255a406448d2b9c0"
 }
