@@ -39,6 +39,7 @@ view Page() {
 view Masthead() {
   <header>
     <h1>"The Passing Magnet"</h1>
+    <Tool label="Today" on.click={session.open_today()}><Icon name={icons.calendar}/></Tool>
     <Tool label="Puzzles" on.click={@shows_gallery = true}><Icon name={icons.layout_grid}/></Tool>
     <Tool
       label="Free play"

@@ -5,6 +5,7 @@ import ./field { Picture }
 import ./puzzle { Puzzle }
 import ./session
 import ./sharing
+import ./wording { day_text }
 
 pub view Goal() {
   <div class="brief">
@@ -18,6 +19,9 @@ view Challenge(puzzle: Puzzle) {
     if session.source is :level(index) {
       <p class="muted">"Puzzle {index + 1} of {levels.size}"</p>
       <h2>{levels[index].title}</h2>
+    } else if session.source is :day(day) {
+      <p class="muted">"Daily, on {puzzle.board.layout.title}"</p>
+      <h2>{day_text(day)}</h2>
     } else {
       <h2>"A friend's puzzle"</h2>
     }

@@ -1,6 +1,9 @@
 // What the page tests have in common.
 import test_tabs { BrowserTab, css }
+import time { Date }
 import ./board { Board }
+import ./days
+import ./slide { Slide }
 import ./svg
 import ./vector { Vector }
 
@@ -27,6 +30,24 @@ pub fn solve_first_puzzle(tab: BrowserTab) {
   line_up(tab, 7, -3)
   play_out(tab)
 }
+
+pub fn play(tab: BrowserTab, slides: [Slide]) {
+  for it in slides {
+    line_up(tab, it.gate, it.aim, pace: it.pace.label, spin: it.spin.label)
+    play_out(tab)
+  }
+}
+
+pub fn date_of(text: Str) -> Date { Date.parse(text) else panic("that's no date") }
+
+// Makes the recorded slides of the day that the address names.
+pub fn solve_day(tab: BrowserTab) {
+  day = date_of(tab.address().strip_prefix("/?day=") else panic("no day is open"))
+  play(tab, days.puzzle_for(day).recording)
+}
+
+// The lines beside the picture, without the tally.
+pub fn heading(tab: BrowserTab) -> Text { tab.texts(css(".goal h2, .goal .muted")).join(" / ") }
 
 pub fn tally(tab: BrowserTab) -> Text { tab.texts(css(".tally")).join("") }
 

@@ -1,4 +1,4 @@
-// The player's best score on each level, by the level's title.
+// The player's best score on each level, by the level's title. A day counts as a level here.
 import json { Json }
 import ./compass { Score }
 

@@ -1,22 +1,25 @@
 // The game that's on the table, and what the player can do to it.
 import router
 import storage
+import time { Date }
 import widgets/toasts
 import ./board { Board, Layout }
 import ./catalog { levels, puzzles }
 import ./code
+import ./days
 import ./game { Game, Slides }
 import ./patterns { Patterns }
 import ./progress { Progress }
 import ./puzzle { Puzzle }
 import ./saved_tries
 import ./slide { Slide, tick_seconds }
+import ./today
 import ./tries { Try }
 
 const first_plan = Slide { gate: 6 }
 
 // Where the game on the table came from.
-pub type Source = level(Int) | link(Puzzle) | free(Layout)
+pub type Source = level(Int) | day(Date) | link(Puzzle) | free(Layout)
 
 live saved = storage.slot("progress", Progress {})
 pub live progress = @saved.value
@@ -27,6 +30,7 @@ live patterns = storage.slot("patterns", Patterns {}, on.outside_change: follow_
 live last_level = storage.slot("last_level", "", shows_notice: false)
 
 live linked = code.decode(router.query("puzzle") else "")
+live asked_day = if router.query("puzzle") is none { router.query("day") } else { none }
 
 pub var source = addressed_source()
 pub var game = new_game(@source)
@@ -65,6 +69,9 @@ fn unsolved_level(from: Int) -> Int? {
 
 fn addressed_source() -> Source {
   if @linked is some(shared) { return :link(shared) }
+  if @asked_day is some(text) and days.availability(text, today.local_date()) is :out(day) {
+    return :day(day)
+  }
 
   last = @last_level.value
   if levels.find_where(level => level.title == last) is some(index)
@@ -75,12 +82,15 @@ fn addressed_source() -> Source {
   :level(unsolved_level(from: 0) else 0)
 }
 
-// Back and Forward lead to a link and away from it.
+// Back and Forward lead to a link or a day, and away from one.
 task follow_address {
-  restart on @linked
+  restart on @linked, @asked_day
 
-  if @linked is not none or @source is :link(_) { put_on_table(addressed_source()) }
+  addressed = addressed_source()
+  if has_address(addressed) or has_address(@source) { put_on_table(addressed) }
 }
+
+fn has_address(it: Source) -> Bool { it is :link(_) | :day(_) }
 
 task remember_level {
   restart on @source, @slides, @hints_taken
@@ -94,18 +104,48 @@ task explain_broken_link {
   }
 }
 
+task explain_missing_day {
+  restart on @asked_day
+
+  _ = day_if_out(@asked_day else return)
+}
+
+// If the day can't be played, this tells the player why.
+fn day_if_out(text: Str) -> Date? {
+  reason = match days.availability(text, today.read_clock()) {
+    :out(day) => return day
+    :not_out_yet => "That day's puzzle isn't out yet."
+    :no_such_day => "There's no puzzle for that day."
+  }
+
+  toasts.show(reason, kind: :warning)
+  none
+}
+
 fn new_game(from: Source) -> Game {
   match from {
-    :level(index) => Game(puzzles[index], slides: kept_try(from, puzzles[index]).slides)
-    :link(shared) => Game(shared, slides: kept_try(from, shared).slides)
+    :level(index) => resumed_game(from, puzzles[index])
+    :day(day) => resumed_game(from, days.puzzle_for(day))
+    :link(shared) => resumed_game(from, shared)
     :free(layout) => Game.free(Board(layout), slides: @patterns.value.left_on(layout))
   }
 }
 
-// Each level's try is saved under its title, and all links share one name.
-fn try_name(from: Source) -> Text {
-  if from is :level(index) { levels[index].title } else { "link" }
+fn resumed_game(from: Source, on_puzzle: Puzzle) -> Game {
+  Game(on_puzzle, slides: kept_try(from, on_puzzle).slides)
 }
+
+// The name that a score is saved under. Links and free play earn none.
+fn scored_name(from: Source) -> Text? {
+  match from {
+    :level(index) => levels[index].title
+    :day(day) => days.name_of(day)
+    :link(_) | :free(_) => none
+  }
+}
+
+// All links share one name.
+fn try_name(from: Source) -> Text { scored_name(from) else "link" }
 
 fn kept_try(from: Source, on_puzzle: Puzzle) -> Try {
   tries.resumed(on_puzzle, saved_tries.load(try_name(from)))
@@ -146,15 +186,20 @@ fn follow_other_tab() {
 pub fn open(next: Source) {
   if next == @source { return }
 
+  address: Href = if next is :day(day) { "/?day={day}" } else { "/" }
+
   // Once the player has moved on from a link, Back returns to it and a reload doesn't.
   if @source is :link(_) {
-    router.step("/")
-  } else if router.query("puzzle") is not none {
-    router.replace("/")
+    router.step(address)
+  } else if next is :day(_) or router.query("puzzle") is not none or @asked_day is not none {
+    router.replace(address)
   }
 
   put_on_table(next)
 }
+
+// A device whose clock says that it's before 2027 has no puzzle for today.
+pub fn open_today() { open(:day(day_if_out("{today.read_clock()}") else return)) }
 
 fn put_on_table(next: Source) {
   if next == @source { return }
@@ -207,7 +252,7 @@ fn judge() {
     saved_tries.save(try_name(@source), Try(won))
   }
 
-  if @source is :level(index) { @saved.change(it => it.note(levels[index].title, earned)) }
+  if scored_name(@source) is some(name) { @saved.change(it => it.note(name, earned)) }
 }
 
 pub fn undo() { rewind(max(0, @slides.size - 1)) }

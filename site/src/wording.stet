@@ -1,4 +1,5 @@
-// Slides, in the words that the page uses for them.
+// Slides and dates, in the words that the page uses for them.
+import time { Date, YearMonth }
 import ./slide { Aim, Gate, Slide, degrees_per_aim }
 
 pub fn gate_text(gate: Gate) -> Text { "{gate} o'clock" }
@@ -11,6 +12,10 @@ pub fn aim_text(aim: Aim) -> Text {
 pub fn slide_text(it: Slide) -> Text {
   "{gate_text(it.gate)}, {aim_text(it.aim)}, {it.pace.name}, {it.spin.name}"
 }
+
+pub fn month_text(month: YearMonth) -> Text { "{time.month_names[month.month - 1]} {month.year}" }
+
+pub fn day_text(day: Date) -> Text { "{day.day} {month_text(day.year_month())}" }
 
 // What the hints taken so far say about one recorded slide. They give away each slide's gate, which
 // tells the order, before they give away any slide in full.

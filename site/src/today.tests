@@ -1,0 +1,149 @@
+import clock { FakeClock }
+import test_tabs { BrowserTab, css, open_blank_tab, open_tab, wait }
+import ./compass { reading }
+import ./days
+import ./player {
+  date_of, heading, hints, line_up, needles_drawn, pick_level, play_out, slides_made, solve_day,
+  tally, title,
+}
+
+with test_tabs
+
+// The clock begins at 09:00 UTC on this date.
+fn clock_on(day: Str) -> FakeClock { FakeClock { ms: (date_of(day).start_of_day() + 9h).ms() } }
+
+fn open_in(zone: Str, address: Str) -> BrowserTab {
+  tab = open_blank_tab(browser: zone)
+  tab.set_time_zone(zone)
+  tab.visit(address)
+  tab
+}
+
+// Each ends with the button that closes it.
+fn notices(tab: BrowserTab) -> Text { tab.texts(css(".toast")).join("").replace(" ×", "") }
+
+fn expect_picture_of(tab: BrowserTab, day: Str) {
+  puzzle = days.puzzle_for(date_of(day))
+  expect needles_drawn(tab, ".picture", puzzle.board).map(reading) == puzzle.picture
+}
+
+test "Today opens the puzzle for the local date, whose picture is the same everywhere" {
+  set_time_limit(120s)
+  (zone, day, expected) = each(
+    ("UTC", "2027-03-01", "Daily, on Sunflower / 1 March 2027 / Made in 1 slide"),
+    ("Pacific/Honolulu", "2027-02-28", "Daily, on Basket / 28 February 2027 / Made in 3 slides"),
+    ("Pacific/Kiritimati", "2027-03-01", "Daily, on Sunflower / 1 March 2027 / Made in 1 slide"),
+  )
+
+  tab = open_in(zone, "/")
+  tab.click("Today")
+  expect heading(tab) == expected and tab.address() == "/?day={day}"
+  expect_picture_of(tab, day)
+  expect_picture_of(open_in("Asia/Kolkata", "/?day={day}"), day)
+}
+
+test "there's a puzzle on a leap day, and in centuries to come" {
+  (day, expected) = each(
+    ("2028-02-29", "Daily, on Basket / 29 February 2028 / Made in 1 slide"),
+    ("2227-01-01", "Daily, on Basket / 1 January 2227 / Made in 1 slide"),
+  )
+
+  with Clock = clock_on(day) {
+    tab = open_tab("/")
+    tab.click("Today")
+    expect heading(tab) == expected
+    solve_day(tab)
+    expect tally(tab) == "54 of 54 match"
+  }
+}
+
+test "the first day is on Furrows, and is made in two slides" {
+  tab = open_tab("/?day=2027-01-01")
+  expect heading(tab) == "Daily, on Furrows / 1 January 2027 / Made in 2 slides"
+  expect notices(tab) == ""
+}
+
+test "an address whose day can't be played says why, and opens one of the twelve" {
+  set_time_limit(120s)
+  (not_yet, no_such) = ("That day's puzzle isn't out yet.", "There's no puzzle for that day.")
+  (zone, day, reason) = each(
+    ("Pacific/Honolulu", "2027-03-01", not_yet),
+    ("UTC", "2027-03-02", not_yet),
+    ("UTC", "9999-12-31", not_yet),
+    ("UTC", "2026-12-31", no_such),
+    ("UTC", "2027-02-29", no_such),
+    ("UTC", "2027-13-01", no_such),
+    ("UTC", "2027-3-1", no_such),
+    ("UTC", "", no_such),
+  )
+
+  tab = open_in(zone, "/?day={day}")
+  expect notices(tab) == reason and title(tab) == "First Pass"
+  tab.click("Free play")
+  expect tab.address() == "/"
+}
+
+test "an address with a link ignores its day, even if the link is broken" {
+  day = each("2027-03-01", "2027-03-02")
+  tab = open_tab("/?day={day}&puzzle=rings-344")
+  expect title(tab) == "A friend's puzzle" and notices(tab) == ""
+  tab.visit("/?day={day}&puzzle=rings-5000")
+  expect title(tab) == "First Pass"
+  expect notices(tab) == "That link has no puzzle in it, so here's one of ours."
+}
+
+test "on a device whose clock is before 2027, Today says that there's no puzzle" {
+  with Clock = clock_on("2026-12-31") {
+    tab = open_tab("/")
+    tab.click("Today")
+    expect notices(tab) == "There's no puzzle for that day." and title(tab) == "First Pass"
+  }
+}
+
+test "at midnight the open puzzle stays, even at the address of the day that has just come out" {
+  (address, open) = each(("/?day=2027-03-01", "1 March 2027"), ("/?day=2027-03-02", "First Pass"))
+  tab = open_tab(address)
+  wait(15h)
+  expect title(tab) == open
+  tab.click("Today")
+  expect title(tab) == "2 March 2027" and tab.address() == "/?day=2027-03-02"
+}
+
+test "each day keeps its own try, and leaves the kept link and the last of the twelve alone" {
+  set_time_limit(120s)
+  tab = open_tab("/")
+  pick_level(tab, "2. Millrace")
+  tab.visit("/?puzzle=rings-344-579")
+  line_up(tab, 3, -3)
+  play_out(tab)
+  tab.click("Today")
+  play_out(tab)
+  tab.click("Hint")
+  left = tally(tab)
+  tab.visit("/?day=2027-02-23")
+  expect heading(tab) == "Daily, on Sunflower / 23 February 2027 / Made in 1 slide"
+  expect slides_made(tab).is_empty() and hints(tab).is_empty()
+  tab.click("Hint")
+  tab.click("Today")
+  expect slides_made(tab).size == 1 and hints(tab).size == 1 and tally(tab) == left
+
+  tab.visit("/?puzzle=rings-344-579")
+  expect tally(tab) == "46 of 60 match"
+  tab.visit("/")
+  expect title(tab) == "Millrace"
+}
+
+test "opening or leaving a day adds no step for Back, which still returns to a link" {
+  set_time_limit(120s)
+  tab = open_tab("/?puzzle=rings-344")
+  tab.visit(each("/", "/?day=2027-02-27", "/?day=2027-03-02"))
+  for label in ["Today", "Today", "Free play", "Today"] { tab.click(label) }
+  tab.back()
+  expect tab.address() == "/?puzzle=rings-344"
+
+  for label in ["Today", "Free play", "Today"] { tab.click(label) }
+  tab.back()
+  expect tab.address() == "/?puzzle=rings-344" and title(tab) == "A friend's puzzle"
+  tab.forward()
+  expect tab.address() == "/?day=2027-03-01" and title(tab) == "1 March 2027"
+}
