@@ -1,5 +1,6 @@
 // Slides and dates, in the words that the page uses for them.
 import time { Date, YearMonth }
+import ./hints { hint_on }
 import ./slide { Aim, Gate, Slide, degrees_per_aim }
 
 pub fn gate_text(gate: Gate) -> Text { "{gate} o'clock" }
@@ -17,10 +18,10 @@ pub fn month_text(month: YearMonth) -> Text { "{time.month_names[month.month - 1
 
 pub fn day_text(day: Date) -> Text { "{day.day} {month_text(day.year_month())}" }
 
-// What the hints taken so far say about one recorded slide. They give away each slide's gate, which
-// tells the order, before they give away any slide in full.
-pub fn hint_text(recording: [Slide], index: Int, hints_taken: Int) -> Text? {
-  recorded = try recording.get(index)
-  if hints_taken > recording.size + index { return slide_text(recorded) }
-  if hints_taken > index { "start from {gate_text(recorded.gate)}" } else { none }
+// What the hints taken so far say about one recorded slide.
+pub fn hint_text(recording: [Slide], index: Size, hints_taken: Size) -> Text? {
+  match try hint_on(index, recording.size, hints_taken) {
+    :gate => "start from {gate_text(recording[index].gate)}"
+    :whole_slide => slide_text(recording[index])
+  }
 }
