@@ -15,9 +15,10 @@ input { width: 100%; height: 1.75rem; min-height: 0 }
 .segmented button { flex: 1 1 0 }
 .segmented [aria-pressed="true"] { background: rgb(217 181 108 / 0.22); color: var(--ivory) }
 
-.actions { display: flex; flex-wrap: wrap; gap: 0.5rem }
+.actions { display: flex; flex-wrap: wrap; gap: 0.125rem 0.5rem }
 .actions button { min-height: 2.6rem }
 .actions .primary { flex: 1 }
+.cost { width: 100%; color: var(--muted-foreground); font-size: 0.75rem; line-height: 1rem; text-align: end }
 
 /* On a phone, Pace and Spin share a row. The sliders come last, since a finger can do their job on
    the table. */

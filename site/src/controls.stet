@@ -15,7 +15,18 @@ pub view Controls() {
       "Start over"
     </button>
     if session.puzzle is not none {
-      <button disabled={not session.has_hint} on.click={session.take_hint()}>"Hint"</button>
+      <button
+        aria-describedby="hint-cost"
+        disabled={not session.has_hint}
+        on.click={session.take_hint()}
+      >
+        "Hint"
+      </button>
+      <small id="hint-cost" class="cost">
+        if session.medal_after_hint is some(medal) {
+          "The next hint lowers your medal to {medal.label}."
+        }
+      </small>
     }
   </div>
 }

@@ -14,8 +14,8 @@ h3 { margin: 0.5rem 0 0; color: var(--muted-foreground); font: italic 400 1rem v
 .tile:hover, .tile[aria-current="true"] { background: rgb(217 181 108 / 0.12) }
 .tile strong { margin-top: 0.25rem; font: 400 1rem var(--font-heading); white-space: nowrap }
 .tile small { color: var(--muted-foreground) }
-.solved small { color: var(--brass) }
-.solved small::before { content: "★ " }
+.solved .standing { color: var(--brass) }
+.solved .standing::before { content: "★ " }
 .solved span { border-radius: 50%; box-shadow: 0 0 1.1rem rgb(255 194 51 / 0.55) }
 
 @media (width < 44rem) {

@@ -1,8 +1,10 @@
 // The dialog in which the player picks a puzzle.
 import ./catalog { Level, levels, puzzles }
 import ./field { Picture }
+import ./medal_view { MedalBadge }
 import ./panel { Panel }
 import ./puzzle { max_slides }
+import ./saved_medals
 import ./session
 
 pub view Gallery(on.close) {
@@ -41,6 +43,10 @@ view Tile(index: Int, level: Level, on.pick) {
   >
     <span aria-hidden="true"><Picture puzzle={puzzles[index]}/></span>
     <strong>"{index + 1}. {level.title}"</strong>
-    <small>{@standing}</small>
+    if saved_medals.ledger.medal_on(level.title) is some(medal) {
+      <small><MedalBadge medal={medal}/></small>
+    } else {
+      <small class="standing">{@standing}</small>
+    }
   </button>
 }

@@ -21,7 +21,7 @@ test "every level can be won with the page's controls, and leads to the next" {
   }
 
   expect not tab.is_visible("Next puzzle")
-  expect standings(tab).count(text => text == "Solved") == 12
+  expect standings(tab).count(text => text == "Gold") == 12
 }
 
 test "the best score outlasts a worse try and a reload" {
@@ -36,7 +36,7 @@ test "the best score outlasts a worse try and a reload" {
   line_up(tab, 3, 0)
   play_out(tab)
   tab.reload()
-  expect standings(tab)[..2] == ["Solved", "Not tried"]
+  expect standings(tab)[..2] == ["Gold", "Not tried"]
   expect title(tab) == "Millrace"
 }
 
@@ -66,7 +66,7 @@ test "a worse try in a second tab doesn't erase a win in the first" {
   other.click("Slide")
   solve_first_puzzle(tab)
   other.click("Skip ahead")
-  expect standings(tab)[0] == "Solved" and standings(other)[0] == "Solved"
+  expect standings(tab)[0] == "Gold" and standings(other)[0] == "Gold"
 }
 
 test "a score is saved once the needles have settled, for its own level alone" {
@@ -90,7 +90,7 @@ test "a win keeps what another tab has just saved, and the next puzzle skips wha
   elsewhere = `"Millrace":{"matches":60,"total":60},"Stir the Hive":{"matches":53,"total":54}`
   tab.store(:local, "progress", `{"bests":{` + elsewhere + "}}", is_heard: false)
   solve_first_puzzle(tab)
-  expect standings(tab)[..4] == ["Solved", "Solved", "Best: 53 of 54", "Not tried"]
+  expect standings(tab)[..4] == ["Gold", "Solved", "Best: 53 of 54", "Not tried"]
   tab.click("Next puzzle")
   expect title(tab) == "Stir the Hive"
 }
@@ -130,12 +130,15 @@ test "if a score can't be saved, the player is told and can play on" {
 
 test "a win counts and lasts, even if the saved best is from a table of another size" {
   set_time_limit(120s)
-  (best, aim) = each((`{"matches":59,"total":60}`, -3), (`{"matches":5,"total":5}`, 0))
+  (best, aim, standing) =
+    each((`{"matches":59,"total":60}`, -3, "Gold"), (`{"matches":5,"total":5}`, 0, "Solved"))
   tab = open_tab("/")
   tab.store(:local, "progress", `{"bests":{"First Pass":` + best + "}}")
   line_up(tab, 7, aim)
   play_out(tab)
-  expect standings(tab)[0] == "Solved"
+  expect standings(tab)[0] == standing
+  tab.reload()
+  expect title(tab) == "Millrace"
 }
 
 test "a double click on a tile opens its puzzle, and does no more" {

@@ -63,6 +63,10 @@ pub fn slides_made(tab: BrowserTab) -> List<Text> { tab.texts(css(".slides .used
 
 pub fn hints(tab: BrowserTab) -> List<Text> { tab.texts(css(".hint")) }
 
+pub fn award(tab: BrowserTab) -> List<Text> { tab.texts(css(".award > *")) }
+
+pub fn hint_cost(tab: BrowserTab) -> Text { tab.texts(css(".cost")).join("") }
+
 pub fn title(tab: BrowserTab) -> Text { tab.texts(css(".goal h2")).join("") }
 
 pub fn pick_level(tab: BrowserTab, name: Str) {

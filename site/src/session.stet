@@ -8,9 +8,11 @@ import ./catalog { levels, puzzles }
 import ./code
 import ./days
 import ./game { Game, Slides }
+import ./medals { Medal }
 import ./patterns { Patterns }
 import ./progress { Progress }
 import ./puzzle { Puzzle }
+import ./saved_medals
 import ./saved_tries
 import ./slide { Slide, tick_seconds }
 import ./today
@@ -52,6 +54,15 @@ pub live is_solved = @score is some(it) and it.is_perfect()
 pub live can_slide = @game.can_slide() and not @is_solved
 pub live has_hint = not @is_solved and @hints_taken < 2 * @recording.size
 pub live planned_path = @plan.path(@board.studs)
+
+pub live medal: Medal? = saved_medals.ledger.medal_on(try scored_name(@source))
+
+// This is none unless the next hint would lower the medal.
+pub live medal_after_hint: Medal? = if @has_hint and scored_name(@source) is some(name) {
+  saved_medals.ledger.lowered_by_hint(name, @recording.size, @hints_taken)
+} else {
+  none
+}
 
 pub live scuffs_per_slide = if @source is :level(index) {
   levels[index].scuffs_per_slide
@@ -135,7 +146,7 @@ fn resumed_game(from: Source, on_puzzle: Puzzle) -> Game {
   Game(on_puzzle, slides: kept_try(from, on_puzzle).slides)
 }
 
-// The name that a score is saved under. Links and free play earn none.
+// The name that a score and a medal are saved under. Links and free play earn neither.
 fn scored_name(from: Source) -> Text? {
   match from {
     :level(index) => levels[index].title
@@ -155,10 +166,17 @@ fn hints_kept(from: Source) -> Size { kept_try(from, @game.puzzle else return 0)
 
 // Only a change is saved, so a tab that merely opens or leaves a puzzle erases nothing.
 fn keep_try() {
-  saved_tries.save(
-    try_name(@source),
-    Try(@puzzle else return, slides: Slides(@slides), hints_taken: @hints_taken),
-  )
+  replace_try(Try(@puzzle else return, slides: Slides(@slides), hints_taken: @hints_taken))
+}
+
+// Hints count against a medal even after the try has lost them. Those of a try from before there
+// were medals are written nowhere else, so they're noted before it goes.
+fn replace_try(latest: Try) {
+  if scored_name(@source) is some(name) {
+    saved_medals.note_hints(name, max(@hints_taken, hints_kept(@source)))
+  }
+
+  saved_tries.save(try_name(@source), latest)
 }
 
 // It takes a slide or a hint for a link to replace the one that's kept. An undo or a win doesn't.
@@ -248,11 +266,11 @@ fn judge() {
   earned = @score else return
 
   // A win stays on show, but its puzzle next opens bare.
-  if @is_solved and is_kept() and @puzzle is some(won) {
-    saved_tries.save(try_name(@source), Try(won))
-  }
+  if @is_solved and is_kept() and @puzzle is some(won) { replace_try(Try(won)) }
 
-  if scored_name(@source) is some(name) { @saved.change(it => it.note(name, earned)) }
+  name = scored_name(@source) else return
+  if @is_solved { saved_medals.note_win(name, @recording.size) }
+  @saved.change(it => it.note(name, earned))
 }
 
 pub fn undo() { rewind(max(0, @slides.size - 1)) }

@@ -7,7 +7,9 @@
   border-block: 1px solid var(--hairline);
 }
 
-.message { flex: 1; margin: 0; line-height: 1.35 }
+.news { flex: 1 }
+.message { margin: 0; line-height: 1.35 }
+.award { display: flex; align-items: center; gap: 0.6rem; margin: 0.2rem 0 0; font-size: 0.85rem }
 .solved .message { color: var(--brass); font: italic 1.35rem var(--font-heading) }
 .countdown { color: var(--brass); font-variant-numeric: tabular-nums }
 
@@ -41,5 +43,7 @@
   .notice { min-height: 3.75rem; padding-block: 0.125rem }
   .message { font-size: 0.85rem; line-height: 1.3 }
   .solved .message { font-size: 1.15rem }
+  .solved .message:has(+ .award) { font-size: 1rem; line-height: 1.1 }
+  .award { margin-top: 0.125rem; line-height: 1.2 }
   .slides { order: 1 }
 }

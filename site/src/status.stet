@@ -1,6 +1,7 @@
 // Says what's happening on the table, and lists the slides so far.
 import ./clues
 import ./coaching { standing }
+import ./medal_view { MedalBadge }
 import ./puzzle { max_slides }
 import ./session
 import ./sharing
@@ -59,7 +60,12 @@ fn aiming_advice() -> Text {
 
 pub view Status() {
   <div class="notice" class.solved={session.is_solved}>
-    <p class="message" role="status">{@message}</p>
+    <div class="news" role="status">
+      <p class="message">{@message}</p>
+      if session.is_solved and session.medal is some(medal) {
+        <p class="award"><MedalBadge medal={medal}/></p>
+      }
+    </div>
     if session.phase == :settling {
       <span class="countdown">"{session.game.ticks_left.ceil_div(ticks_per_second)} s"</span>
     }

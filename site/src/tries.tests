@@ -47,7 +47,7 @@ test "a winning slide that's cut short comes back settled and scored, and then i
   wait(1s)
   expect notice(tab) == "The magnet is on the glass."
   tab.reload()
-  expect shown(tab) == "First Pass, 1 made, 59 of 59 match" and standings(tab)[0] == "Solved"
+  expect shown(tab) == "First Pass, 1 made, 59 of 59 match" and standings(tab)[0] == "Silver"
 
   tab.reload()
   expect title(tab) == "Millrace"

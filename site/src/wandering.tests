@@ -5,7 +5,9 @@ import test_tabs { BrowserTab, css, open_tab }
 import ./catalog { levels, puzzles }
 import ./code
 import ./game { Game }
-import ./player { hints, line_up, pick_level, slides_made, standings, tally, title }
+import ./player {
+  award, hint_cost, hints, line_up, pick_level, slides_made, standings, tally, title,
+}
 import ./slide { Slide }
 import ./svg
 import ./wording { hint_text, slide_text }
@@ -20,6 +22,10 @@ data Model {
   last_link: Place? = none,
   last_level: Int = 0,
   bests: Map<Int, (Int, Int)> = Map(),
+
+  // Every hint that has been on show, in either tab.
+  told: Map<Int, List<Text>> = Map(),
+  medals: Map<Int, Text> = Map(),
 }
 
 fn bare(place: Place) -> Played {
@@ -35,6 +41,15 @@ fn Played.is_won(self) -> Bool { @game.score() is some(score) and score.is_perfe
 
 fn Model.is_solved(self, index: Int) -> Bool {
   @bests.get(index) is some((matches, total)) and matches == total
+}
+
+fn Played.hints_after(self, count: Int) -> List<Text> {
+  [0, 1, 2].filter_map(i => hint_text(@game.puzzle?.recording else [], i, count))
+}
+
+fn medal_after(told: [Text]) -> Text {
+  if told.is_empty() { return "Gold" }
+  if told.all(hint => hint.starts_with("start from")) { "Silver" } else { "Bronze" }
 }
 
 fn Model.home(self) -> Place {
@@ -60,6 +75,10 @@ fn Model.settle(edit self, edit played: Played) {
   if played.place is :level(index) and played.game.score() is some(score) {
     if not played.game.slides.is_empty() {
       @bests[index] = (max(score.matches, @bests.get(index)?.0 else 0), score.total)
+    }
+
+    if played.is_won() and not @medals.has(index) {
+      @medals[index] = medal_after(@told.get(index) else [])
     }
   }
 }
@@ -91,6 +110,9 @@ fn Model.change(edit self, tab: BrowserTab, edit played: Played, change: Change,
       if played.is_won() or played.hints_taken == 2 * recording.size { return }
       tab.click("Hint")
       played.hints_taken += 1
+      if played.place is :level(index) {
+        @told.get_or_insert(index, []).extend(played.hints_after(played.hints_taken))
+      }
     }
     else => {
       if played.is_won() or made == 3 { return }
@@ -111,13 +133,11 @@ fn Model.change(edit self, tab: BrowserTab, edit played: Played, change: Change,
 }
 
 fn expect_shown(tab: BrowserTab, played: Played) {
-  (game, recording) = (played.game, played.game.puzzle?.recording else [])
+  game = played.game
   expect title(tab)
     == if played.place is :level(index) { levels[index].title } else { "A friend's puzzle" }
   expect slides_made(tab) == game.slides.map(slide_text)
-  expect hints(tab) == [0, 1, 2]
-    .filter_map(i => hint_text(recording, i, played.hints_taken))
-    .map(it => "Hint: {it}")
+  expect hints(tab) == played.hints_after(played.hints_taken).map(it => "Hint: {it}")
 
   score = game.score() else return
   expect tally(tab) == "{score.matches} of {score.total} match"
@@ -127,6 +147,20 @@ fn expect_shown(tab: BrowserTab, played: Played) {
   })
 
   expect tab.count(css(needles.join(", "))) == score.total
+}
+
+fn Model.expect_medal_shown(self, tab: BrowserTab, played: Played) {
+  var won = List<Text>(), cost = ""
+  if played.place is :level(index) {
+    told = @told.get(index) else []
+    next = medal_after(told + played.hints_after(played.hints_taken + 1))
+    if played.is_won() { won.push(@medals[index]) }
+    if not @medals.has(index) and next != medal_after(told) {
+      cost = "The next hint lowers your medal to {next}."
+    }
+  }
+
+  expect award(tab) == won and hint_cost(tab) == cost
 }
 
 type Detour = stay | level | link | free_play | reload | other_tab
@@ -174,11 +208,12 @@ test "wherever the player goes, a puzzle shows the try that they left on it, and
     }
 
     expect_shown(tabs[0], on_show[0])
+    model.expect_medal_shown(tabs[0], on_show[0])
   }
 
   for index, standing in standings(tabs[0]) {
     expect standing == match model.bests.get(index) {
-      some(_) if model.is_solved(index) => "Solved"
+      some(_) if model.is_solved(index) => model.medals[index]
       some((matches, total)) => "Best: {matches} of {total}"
       none => "Not tried"
     }

@@ -1,0 +1,51 @@
+// Keeps medals in the browser, with the hints that count against them. A browser has no lock on its
+// storage, so nothing here is ever changed: each medal, and each count of hints, is a new key.
+import json
+import storage
+import widgets/toasts
+import ./medals { Ledger, Win }
+import ./today
+
+// This also has whatever the browser refused to save.
+pub var ledger = caught_up(Ledger())
+
+live other_tabs = storage.watch("medals/", on.outside_change: catch_up())
+
+fn catch_up() { @ledger = caught_up(@ledger) }
+
+fn caught_up(take known: Ledger) -> Ledger {
+  for key in Storage.keys(:local) {
+    match key.split('/').list() {
+      ["medals", name, "hints", count] =>
+        known.note_hints(name, Size.of(count.to_int() else continue) else continue)
+      ["medals", name, "win"] if not known.wins.has(name) =>
+        known.keep_win(name, saved_win(key) else continue)
+      else => {}
+    }
+  }
+
+  known
+}
+
+// This is none if nothing that can be read is saved.
+fn saved_win(key: Str) -> Win? { json.try_decode<Win>(try Storage.get(:local, key)) }
+
+// If there's no room for the key, it's tried again at the try's next change.
+pub fn note_hints(name: Str, hints_taken: Size) {
+  if hints_taken == 0 { return }
+
+  @ledger.note_hints(name, hints_taken)
+  _ = Storage.set(:local, "medals/{name}/hints/{hints_taken}", "")
+}
+
+pub fn note_win(name: Str, slide_count: Size) {
+  // A tab that was frozen hasn't heard what the others did.
+  catch_up()
+  @ledger.note_win(name, slide_count, today.read_clock())
+
+  key = "medals/{name}/win"
+  if saved_win(key) is not none { return }
+  if not Storage.set(:local, key, json.encode(@ledger.wins[name])) {
+    toasts.show("This browser won't save your medal, so a reload would lose it.", kind: :warning)
+  }
+}

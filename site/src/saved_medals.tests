@@ -1,0 +1,157 @@
+import test_tabs { BrowserTab, css, open_blank_tab, open_tab }
+import ./player {
+  award, hint_cost, hints, pick_level, play, play_out, solve_first_puzzle, standings, tally,
+}
+import ./slide { Slide }
+
+with test_tabs
+
+const millrace = [Slide { gate: 6, aim: 3 }]
+
+fn take_hints(tab: BrowserTab, count: Int) {
+  for _ in 0..count { tab.click("Hint") }
+}
+
+test "hints decide a medal, and winning again doesn't change it" {
+  set_time_limit(120s)
+  tab = open_tab("/")
+  take_hints(tab, 1)
+  solve_first_puzzle(tab)
+  expect award(tab) == ["Silver"]
+  tab.click("Next puzzle")
+  take_hints(tab, 2)
+  play(tab, millrace)
+  expect award(tab) == ["Bronze"]
+
+  pick_level(tab, "1. First Pass")
+  expect hints(tab).is_empty() and award(tab).is_empty() and hint_cost(tab) == ""
+  solve_first_puzzle(tab)
+  expect award(tab) == ["Silver"]
+  pick_level(tab, "2. Millrace")
+  play(tab, millrace)
+  tab.reload()
+  expect standings(tab)[..3] == ["Silver", "Bronze", "Not tried"]
+
+  // It's the recorded slides that the hints tell of, however few the player needs.
+  pick_level(tab, "5. Warp and Weft")
+  take_hints(tab, 2)
+  play(tab, [Slide { gate: 12, aim: -2 }])
+  expect award(tab) == ["Silver"]
+}
+
+test "undo is free, and hints after the first win cost nothing" {
+  set_time_limit(120s)
+  tab = open_tab("/")
+  play_out(tab)
+  tab.click("Undo")
+  solve_first_puzzle(tab)
+  tab.click("Undo")
+  take_hints(tab, 2)
+  solve_first_puzzle(tab)
+  expect award(tab) == ["Gold"]
+  tab.reload()
+  expect standings(tab)[0] == "Gold"
+}
+
+test "a note by Hint says when the next would lower the medal, and a link has no medal to lower" {
+  tab = open_tab("/?day=2027-01-01")
+  for medal in ["Silver", "", "Bronze", ""] {
+    expect hint_cost(tab)
+      == if medal == "" { "" } else { "The next hint lowers your medal to {medal}." }
+    tab.click("Hint")
+  }
+
+  expect hint_cost(tab) == ""
+  tab.visit("/?puzzle=furrows-360")
+  expect hint_cost(tab) == ""
+  solve_first_puzzle(tab)
+  expect tally(tab) == "59 of 59 match" and award(tab).is_empty()
+}
+
+test "hints in another tab count, though the try has lost them" {
+  set_time_limit(120s)
+  (tab, other) = (open_tab("/"), open_tab("/"))
+  take_hints(tab, 2)
+  expect hint_cost(other) == ""
+  play_out(other)
+  other.click("Undo")
+  other.reload()
+  expect hints(other).is_empty()
+  solve_first_puzzle(other)
+  expect standings(tab)[0] == "Bronze" and standings(other)[0] == "Bronze"
+}
+
+test "the same hint in two tabs counts once, and one that's taken during the winning slide counts" {
+  set_time_limit(120s)
+  (count, medal) = each((1, "Silver"), (2, "Bronze"))
+  (tab, other) = (open_tab("/"), open_tab("/"))
+  take_hints(tab, 1)
+  for key in ["e", "a", "a", "a", "s"] { tab.press(key) }
+  take_hints(other, count)
+  tab.click("Skip ahead")
+  expect award(tab) == [medal]
+}
+
+const bronze_win = `{"medal":"bronze","scored_on":"2027-02-01"}`
+
+test "a tab that didn't hear of another's hints or win goes by them all the same" {
+  (key, text) = each(("medals/First Pass/hints/2", ""), ("medals/First Pass/win", bronze_win))
+  tab = open_tab("/")
+  tab.store(:local, key, text, is_heard: false)
+  solve_first_puzzle(tab)
+  expect award(tab) == ["Bronze"] and tab.stored(:local, key) == text
+}
+
+// This is what the page saved before there were medals.
+fn open_old_browser() -> BrowserTab {
+  tab = open_blank_tab()
+  tab.store(:local, "progress", `{"bests":{"First Pass":{"matches":59,"total":59}}}`)
+  puzzle = `{"layout":"rings","recording":[{"gate":6,"aim":3,"pace":"gentle","spin":"clockwise"}]`
+  tab.store(:local, "try/Millrace", puzzle + `,"slides":[],"hints_taken":1}`)
+  tab.visit("/")
+  tab
+}
+
+test "an old win stays Solved until the next earns its medal, and an old try's hints count" {
+  set_time_limit(120s)
+  tab = open_old_browser()
+  expect standings(tab)[0] == "Solved"
+  expect hint_cost(tab) == "The next hint lowers your medal to Bronze."
+  play(tab, millrace)
+  pick_level(tab, "1. First Pass")
+  solve_first_puzzle(tab)
+  expect standings(tab)[..2] == ["Gold", "Silver"]
+}
+
+test "hints count that a tab from before there were medals takes, even if their try is replaced" {
+  set_time_limit(120s)
+  tab = open_old_browser()
+  old_try = tab.stored(:local, "try/Millrace") else panic("there's no try")
+  tab.store(:local, "try/Millrace", old_try.replace(`"hints_taken":1`, `"hints_taken":2`))
+  play_out(tab)
+  tab.reload()
+  tab.click("Undo")
+  play(tab, millrace)
+  expect award(tab) == ["Bronze"]
+}
+
+test "a saved medal or count that can't be read is ignored, and costs no other" {
+  set_time_limit(120s)
+  tab = open_blank_tab()
+  tab.store(:local, "medals/First Pass/win", each("", bronze_win.replace("bronze", "tin")))
+  tab.store(:local, "medals/First Pass/hints/-1", "")
+  tab.store(:local, "medals/Millrace/win", bronze_win)
+  tab.visit("/")
+  solve_first_puzzle(tab)
+  tab.reload()
+  expect standings(tab)[..2] == ["Gold", "Bronze"]
+}
+
+test "with storage full, hints still count, and the player is told that the medal won't last" {
+  tab = open_tab("/")
+  tab.set_storage_full(true)
+  take_hints(tab, 1)
+  solve_first_puzzle(tab)
+  expect award(tab) == ["Silver"]
+  expect tab.has_text(css(".toast"), "This browser won't save your medal")
+}
