@@ -8,6 +8,11 @@ h1 {
   font: italic 400 clamp(1.2rem, 4.5vw, 1.75rem) var(--font-heading);
 }
 
+.tool { position: relative }
+
+/* Today has a dot until it's won. */
+.mark { position: absolute; top: 0.25rem; right: 0.2rem; width: 0.5rem; aspect-ratio: 1; border-radius: 50%; background: #ffc233 }
+
 main {
   display: grid;
   grid-template:

@@ -39,7 +39,14 @@ view Page() {
 view Masthead() {
   <header>
     <h1>"The Passing Magnet"</h1>
-    <Tool label="Today" on.click={session.open_today()}><Icon name={icons.calendar}/></Tool>
+    <Tool
+      label="Today"
+      aria-description={if session.is_today_won { none } else { "Not won yet" }}
+      on.click={session.open_today()}
+    >
+      <Icon name={icons.calendar}/>
+      if not session.is_today_won { <i class="mark"></i> }
+    </Tool>
     <Tool label="Puzzles" on.click={@shows_gallery = true}><Icon name={icons.layout_grid}/></Tool>
     <Tool
       label="Free play"

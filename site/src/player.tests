@@ -1,4 +1,5 @@
 // What the page tests have in common.
+import clock { FakeClock }
 import test_tabs { BrowserTab, css }
 import time { Date }
 import ./board { Board }
@@ -39,6 +40,9 @@ pub fn play(tab: BrowserTab, slides: [Slide]) {
 }
 
 pub fn date_of(text: Str) -> Date { Date.parse(text) else panic("that's no date") }
+
+// The clock begins at 09:00 UTC on this date.
+pub fn clock_on(day: Str) -> FakeClock { FakeClock { ms: (date_of(day).start_of_day() + 9h).ms() } }
 
 // Makes the recorded slides of the day that the address names.
 pub fn solve_day(tab: BrowserTab) {

@@ -15,6 +15,7 @@ import ./puzzle { Puzzle }
 import ./saved_medals
 import ./saved_tries
 import ./slide { Slide, tick_seconds }
+import ./streak
 import ./today
 import ./tries { Try }
 
@@ -70,7 +71,14 @@ pub live scuffs_per_slide = if @source is :level(index) {
   4
 }
 
-pub live next_level = unsolved_level(from: if @source is :level(index) { index + 1 } else { 0 })
+pub live streak_days = streak.streak(saved_medals.ledger, today.date)
+pub live is_today_won = streak.is_won(saved_medals.ledger, today.date)
+
+pub live next_puzzle: Source? = match @source {
+  :day(_) => :day(try streak.latest_unwon(saved_medals.ledger, today.date))
+  :level(index) => :level(try unsolved_level(from: index + 1))
+  :link(_) | :free(_) => :level(try unsolved_level(from: 0))
+}
 
 // The search wraps round, to pick up levels that were skipped.
 fn unsolved_level(from: Int) -> Int? {

@@ -6,7 +6,7 @@ import ./puzzle { max_slides }
 import ./session
 import ./sharing
 import ./slide { ticks_per_second }
-import ./wording { hint_text, slide_text }
+import ./wording { hint_text, slide_text, streak_text }
 
 live message = match session.phase {
   :gliding => "The magnet is on the glass."
@@ -63,7 +63,10 @@ pub view Status() {
     <div class="news" role="status">
       <p class="message">{@message}</p>
       if session.is_solved and session.medal is some(medal) {
-        <p class="award"><MedalBadge medal={medal}/></p>
+        <p class="award">
+          <MedalBadge medal={medal}/>
+          if session.source is :day(_) { <span>{streak_text(session.streak_days)}</span> }
+        </p>
       }
     </div>
     if session.phase == :settling {
@@ -72,10 +75,8 @@ pub view Status() {
     if session.phase != :resting {
       <button class="small" on.click={session.skip_ahead()}>"Skip ahead"</button>
     }
-    if session.is_solved and session.next_level is some(index) {
-      <button class="primary" autofocus on.click={session.open(:level(index))}>
-        "Next puzzle"
-      </button>
+    if session.is_solved and session.next_puzzle is some(next) {
+      <button class="primary" autofocus on.click={session.open(next)}>"Next puzzle"</button>
     }
   </div>
 }

@@ -1,16 +1,12 @@
-import clock { FakeClock }
 import test_tabs { BrowserTab, css, open_blank_tab, open_tab, wait }
 import ./compass { reading }
 import ./days
 import ./player {
-  date_of, heading, hints, line_up, needles_drawn, pick_level, play_out, slides_made, solve_day,
-  tally, title,
+  clock_on, date_of, heading, hints, line_up, needles_drawn, pick_level, play_out, slides_made,
+  solve_day, tally, title,
 }
 
 with test_tabs
-
-// The clock begins at 09:00 UTC on this date.
-fn clock_on(day: Str) -> FakeClock { FakeClock { ms: (date_of(day).start_of_day() + 9h).ms() } }
 
 fn open_in(zone: Str, address: Str) -> BrowserTab {
   tab = open_blank_tab(browser: zone)

@@ -18,6 +18,8 @@ pub fn month_text(month: YearMonth) -> Text { "{time.month_names[month.month - 1
 
 pub fn day_text(day: Date) -> Text { "{day.day} {month_text(day.year_month())}" }
 
+pub fn streak_text(days: Size) -> Text { "Streak: {days.with_noun("day", "days")}" }
+
 // What the hints taken so far say about one recorded slide.
 pub fn hint_text(recording: [Slide], index: Size, hints_taken: Size) -> Text? {
   match try hint_on(index, recording.size, hints_taken) {
