@@ -12,9 +12,15 @@ import ./session
 import ./sharing { ShareLink }
 import ./status { SlideList, Status }
 import ./tabletop { Tabletop }
+import ./today
 
 var shows_gallery = false
 var shows_help = false
+
+fn show_gallery() {
+  _ = today.read_clock()
+  @shows_gallery = true
+}
 
 view Page() {
   <div class="page dark" on.keydown={keys.press(event)}>
@@ -47,7 +53,7 @@ view Masthead() {
       <Icon name={icons.calendar}/>
       if not session.is_today_won { <i class="mark"></i> }
     </Tool>
-    <Tool label="Puzzles" on.click={@shows_gallery = true}><Icon name={icons.layout_grid}/></Tool>
+    <Tool label="Puzzles" on.click={show_gallery()}><Icon name={icons.layout_grid}/></Tool>
     <Tool
       label="Free play"
       disabled={session.source is :free(_)}

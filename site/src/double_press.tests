@@ -33,6 +33,9 @@ test "whatever lies under a dialog, a double click or tap that closes the dialog
   set_time_limit(5m)
   (opener, is_touch) = (each("Puzzles", "How to play"), each(false, true))
   tab = open_tab("/")
+
+  // In a wide window the tiles cover the table, and in a narrower one they cover the controls too.
+  tab.resize(each(1280, 1100), 800)
   for target in [
     css(".tabletop"),
     css(".gate", text: "9"),
@@ -70,9 +73,20 @@ test "after a click on a tile, one that's later or somewhere else does aim" {
   (pause, distance) = each((600ms, 0.0), (0ms, 60.0))
   tab = open_tab("/")
   tab.click("Puzzles")
-  (x, y) = point_on(tab, css(".tile", showing: "6. Second Plowing"))
+  (x, y) = point_on(tab, css(".tile", showing: "7. Heliotrope"))
   click_at(tab, x, y)
   wait(pause)
   click_at(tab, x + distance, y)
   expect gate_and_aim(tab)[1].ends_with("° right")
+}
+
+test "a double click on a day that lies over the table opens it, and doesn't aim" {
+  set_time_limit(120s)
+  tab = open_tab("/")
+  tab.resize(1100, 800)
+  tab.click("Puzzles")
+  tab.click("Previous month")
+  expect tab.bounding_box("22 February 2027").overlaps(tab.bounding_box(css(".tabletop")))
+  tab.double_click("22 February 2027")
+  expect tab.address() == "/?day=2027-02-22" and gate_and_aim(tab) == ["6 o'clock", "straight"]
 }

@@ -1,3 +1,10 @@
+/* The calendar is above the twelve, or beside them if there's room. */
+.gallery { display: flex; flex-direction: column-reverse; gap: 0.5rem; margin-top: 0 }
+
+@media (width >= 72rem) {
+  .gallery { display: grid; grid-template-columns: minmax(0, 1fr) 22rem; gap: 1.5rem }
+}
+
 h3 { margin: 0.5rem 0 0; color: var(--muted-foreground); font: italic 400 1rem var(--font-heading) }
 
 .tiles { display: grid; grid-template-columns: repeat(4, 1fr); gap: 0.5rem; margin: 0.25rem 0 0 }

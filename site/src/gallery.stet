@@ -1,30 +1,34 @@
 // The dialog in which the player picks a puzzle.
+import ./calendar { Calendar }
 import ./catalog { Level, levels, puzzles }
 import ./field { Picture }
 import ./medal_view { MedalBadge }
 import ./panel { Panel }
 import ./puzzle { max_slides }
 import ./saved_medals
-import ./session
+import ./session { Source }
 
 pub view Gallery(on.close) {
+  fn pick(source: Source) {
+    session.open(source)
+    on.close()
+  }
+
   <Panel title="Puzzles" on.close={on.close()}>
-    for count in 1..=max_slides {
-      <h3>"Made in {count.with_noun("slide", "slides")}"</h3>
-      <div class="tiles">
-        for index, level in levels key index {
-          if level.recording.size != count { continue }
-          <Tile
-            index={index}
-            level={level}
-            on.pick={
-              session.open(:level(index))
-              on.close()
+    <div class="gallery">
+      <div>
+        for count in 1..=max_slides {
+          <h3>"Made in {count.with_noun("slide", "slides")}"</h3>
+          <div class="tiles">
+            for index, level in levels key index {
+              if level.recording.size != count { continue }
+              <Tile index={index} level={level} on.pick={pick(:level(index))}/>
             }
-          />
+          </div>
         }
       </div>
-    }
+      <Calendar on.pick={pick(:day(value))}/>
+    </div>
   </Panel>
 }
 
