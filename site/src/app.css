@@ -11,7 +11,7 @@ h1 {
 .tool { position: relative }
 
 /* Today has a dot until it's won. */
-.mark { position: absolute; top: 0.25rem; right: 0.2rem; width: 0.5rem; aspect-ratio: 1; border-radius: 50%; background: #ffc233 }
+.mark { position: absolute; top: calc(50% - 0.8rem); right: 0.2rem; width: 0.5rem; aspect-ratio: 1; border-radius: 50%; background: #ffc233 }
 
 main {
   display: grid;
@@ -36,7 +36,7 @@ main {
   .tool span { display: none }
   main { grid-template: "goal" "stage" "play" / minmax(0, 34rem); gap: 0.25rem }
   .stage { justify-self: center; width: min(100%, max(19.25rem, 100svh - 28rem)) }
-  .play { --gap: 0.375rem }
+  .play { --gap: 0.25rem }
 }
 
 @media (36rem <= width < 62rem) and (height < 30rem) {

@@ -18,7 +18,10 @@ input { width: 100%; height: 1.75rem; min-height: 0 }
 .actions { display: flex; flex-wrap: wrap; gap: 0.125rem 0.5rem }
 .actions button { min-height: 2.6rem }
 .actions .primary { flex: 1 }
-.cost { width: 100%; color: var(--muted-foreground); font-size: 0.75rem; line-height: 1rem; text-align: end }
+
+.notes { display: flex; gap: 0.5rem; width: 100%; font-size: 0.75rem; line-height: 1rem }
+.cost { margin-inline-start: auto; color: var(--muted-foreground); font: inherit }
+.newest-hint { display: none; margin: 0; color: var(--brass) }
 
 /* On a phone, Pace and Spin share a row. The sliders come last, since a finger can do their job on
    the table. */
@@ -30,4 +33,7 @@ input { width: 100%; height: 1.75rem; min-height: 0 }
   .segmented { grid-column: auto }
   .segmented button { flex-basis: auto; padding-inline: 0.25rem; font-size: 0.85rem }
   .actions button { padding-inline: 0.75rem }
+
+  /* The list of slides, which has all the hints, is below the screen. */
+  .newest-hint { display: block }
 }

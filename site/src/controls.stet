@@ -2,7 +2,7 @@
 import icons { Icon }
 import ./session
 import ./slide { Pace, Slide, Spin, max_aim }
-import ./wording { aim_text, gate_text }
+import ./wording { aim_text, gate_text, newest_hint_text }
 
 pub view Controls() {
   <Settings/>
@@ -22,12 +22,20 @@ pub view Controls() {
       >
         "Hint"
       </button>
-      <small id="hint-cost" class="cost">
-        if session.medal_after_hint is some(medal) {
-          "The next hint lowers your medal to {medal.label}."
-        }
-      </small>
+      <HintNotes/>
     }
+  </div>
+}
+
+// A phone has room for just one line. It's enough, since a cost never follows a whole slide's hint.
+view HintNotes() {
+  <div class="notes">
+    if newest_hint_text(session.recording, session.hints_taken) is some(hint) {
+      <p class="newest-hint">{hint}</p>
+    }
+    <small id="hint-cost" class="cost">
+      if session.medal_after_hint is some(medal) { "Next hint: {medal.label} at best" }
+    </small>
   </div>
 }
 

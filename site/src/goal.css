@@ -29,6 +29,7 @@ label { margin-top: 0.75rem }
 @media (width < 52rem), (width < 62rem) and (height < 30rem) {
   .brief { grid-template-columns: clamp(7rem, 100svh - 41rem, 9.5rem) minmax(0, 11rem); justify-content: center }
   h2 { font-size: 1.25rem }
+  .date { white-space: nowrap }
   p { margin: 0 }
   .blank { padding: 0.5rem }
   .tally { margin-top: 0.15rem }

@@ -21,7 +21,7 @@ view Challenge(puzzle: Puzzle) {
       <h2>{levels[index].title}</h2>
     } else if session.source is :day(day) {
       <p class="muted">"Daily, on {puzzle.board.layout.title}"</p>
-      <h2>{day_text(day)}</h2>
+      <h2 class="date">{day_text(day)}</h2>
     } else {
       <h2>"A friend's puzzle"</h2>
     }

@@ -1,5 +1,8 @@
 import test_tabs { BoundingBox, BrowserTab, css, open_blank_tab, wait }
-import ./player { line_up, notice, play_out, tally }
+import ./days
+import ./player { award, clock_on, date_of, heading, hint_cost, line_up, notice, play_out, tally }
+import ./slide { Slide }
+import ./wording { gate_text, slide_text }
 
 with test_tabs
 
@@ -21,17 +24,26 @@ fn Phone.press(self, letters: Str) {
   for letter in letters.chars { @tab.press("{letter}") }
 }
 
+fn keys_between(plan: Slide, next: Slide) -> Text {
+  "e".repeat((next.gate - plan.gate + 12) % 12)
+    + (if next.aim < plan.aim { "a" } else { "d" }).repeat((next.aim - plan.aim).abs())
+    + (if next.pace == plan.pace { "" } else { "w" })
+    + (if next.spin == plan.spin { "" } else { "r" })
+}
+
 fn Phone.expect_all_in_view(self) {
   needed = [
     ".tabletop",
     ".picture",
     ".tally",
-    ".message, .notice button",
+    ".goal h2",
+    ".message, .notice button, .award",
+    ".actions button, .cost:not(:empty), .newest-hint",
     ".name",
     ".segmented button",
   ].map(it => css(it)) + ["Slide", "Undo"]
   anything = @tab.bounding_boxes(
-    css("h1, h2, p, li, label, input, button, .name, .setting, .tabletop, .picture")
+    css("h1, h2, p, li, label, input, button, .cost, .name, .setting, .tabletop, .picture")
   )
   for target in needed {
     for box in @tab.bounding_boxes(target) {
@@ -92,6 +104,7 @@ test "whatever the advice, nothing is covered or out of view, and the table stay
   set_time_limit(120s)
   (address, steps) = each(tours)
   phone = open_phone(address, each(phones), true)
+  phone.tab.tap("Hint")
   for (letters, advice) in steps {
     phone.press(letters)
     expect notice(phone.tab).starts_with(advice)
@@ -110,4 +123,52 @@ test "on a phone, the other controls can be reached, and nothing scrolls sideway
   tab.click("Copy link")
   tab.click("Start over")
   expect not tab.overflows_horizontally(css("html"))
+}
+
+test "on a phone, a day stays in view with each hint as it's taken, and then its medal and streak" {
+  set_time_limit(5m)
+  with Clock = clock_on("2027-09-22") {
+    phone = open_phone("/", each(phones), true)
+    tab = phone.tab
+    tab.tap("Today")
+    expect heading(tab) == "Daily, on Furrows / 22 September 2027 / Made in 2 slides"
+    expect hint_cost(tab) != "" and not tab.is_visible(css(".newest-hint"))
+    phone.expect_all_in_view()
+
+    [first, second] = days.puzzle_for(date_of("2027-09-22")).recording else panic("it isn't two")
+    for hint in [
+      "start from {gate_text(first.gate)} (slide 1)",
+      "start from {gate_text(second.gate)} (slide 2)",
+      "{slide_text(first)} (slide 1)",
+      "{slide_text(second)} (slide 2)",
+    ] {
+      tab.tap("Hint")
+      expect tab.texts(css(".newest-hint")) == ["Hint: {hint}"]
+      phone.expect_all_in_view()
+    }
+
+    for letters in [keys_between(Slide { gate: 6 }, first), "s", "f", keys_between(first, second)] {
+      phone.press(letters)
+      phone.expect_all_in_view()
+    }
+
+    phone.press("sf")
+    expect award(tab) == ["Bronze", "Streak: 1 day"] and tab.is_visible("Next puzzle")
+    phone.expect_all_in_view()
+
+    tab.tap("Puzzles")
+    expect tab.texts(css(".day small")) == ["Bronze"]
+    expect not tab.overflows_horizontally(css("html, dialog, .calendar, .days, .day, .medal"))
+  }
+}
+
+test "the longest hint fits a phone, under the longest advice" {
+  set_time_limit(120s)
+
+  // This is 12 o'clock, 50° right, gentle, counterclockwise.
+  phone = open_phone("/?puzzle=rings-1005-344", each(phones), true)
+  for _ in 0..3 { phone.tab.tap("Hint") }
+  expect phone.tab.texts(css(".newest-hint"))
+    == ["Hint: 12 o'clock, 50° right, gentle, counterclockwise (slide 1)"]
+  phone.expect_all_in_view()
 }

@@ -56,8 +56,7 @@ test "undo is free, and hints after the first win cost nothing" {
 test "a note by Hint says when the next would lower the medal, and a link has no medal to lower" {
   tab = open_tab("/?day=2027-01-01")
   for medal in ["Silver", "", "Bronze", ""] {
-    expect hint_cost(tab)
-      == if medal == "" { "" } else { "The next hint lowers your medal to {medal}." }
+    expect hint_cost(tab) == if medal == "" { "" } else { "Next hint: {medal} at best" }
     tab.click("Hint")
   }
 
@@ -116,7 +115,7 @@ test "an old win stays Solved until the next earns its medal, and an old try's h
   set_time_limit(120s)
   tab = open_old_browser()
   expect standings(tab)[0] == "Solved"
-  expect hint_cost(tab) == "The next hint lowers your medal to Bronze."
+  expect hint_cost(tab) == "Next hint: Bronze at best"
   play(tab, millrace)
   pick_level(tab, "1. First Pass")
   solve_first_puzzle(tab)

@@ -11,6 +11,7 @@
 .message { margin: 0; line-height: 1.35 }
 .award { display: flex; align-items: center; gap: 0.6rem; margin: 0.2rem 0 0; font-size: 0.85rem }
 .solved .message { color: var(--brass); font: italic 1.35rem var(--font-heading) }
+.solved .message:has(+ .award) { font-size: 1.15rem }
 .countdown { color: var(--brass); font-variant-numeric: tabular-nums }
 
 .slides { display: grid; gap: 0.4rem; margin: 0; padding: 0; counter-reset: slide }

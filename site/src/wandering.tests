@@ -156,7 +156,7 @@ fn Model.expect_medal_shown(self, tab: BrowserTab, played: Played) {
     next = medal_after(told + played.hints_after(played.hints_taken + 1))
     if played.is_won() { won.push(@medals[index]) }
     if not @medals.has(index) and next != medal_after(told) {
-      cost = "The next hint lowers your medal to {next}."
+      cost = "Next hint: {next} at best"
     }
   }
 

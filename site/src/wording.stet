@@ -27,3 +27,10 @@ pub fn hint_text(recording: [Slide], index: Size, hints_taken: Size) -> Text? {
     :whole_slide => slide_text(recording[index])
   }
 }
+
+// The hints go through the slides in turn, twice.
+pub fn newest_hint_text(recording: [Slide], hints_taken: Size) -> Text? {
+  if hints_taken == 0 { return none }
+  index = (hints_taken - 1) % recording.size
+  "Hint: {try hint_text(recording, index, hints_taken)} (slide {index + 1})"
+}
