@@ -110,6 +110,22 @@ async function eachDirectionHasItsOwnColor() {
   assert.deepEqual([...new Set(colors)], colors);
 }
 
+async function eachMedalHasItsOwnColor() {
+  const tab = await openTab();
+  await tab.run(() => {
+    for (const [i, medal] of ["gold", "silver", "bronze"].entries()) {
+      const title = ["First Pass", "Millrace", "Stir the Hive"][i];
+      const key = `medals/${title}/win`;
+      localStorage.setItem(key, JSON.stringify({ medal, scored_on: "2027-01-01" }));
+      dispatchEvent(new StorageEvent("storage", { key, storageArea: localStorage }));
+    }
+  });
+  await tab.click("Puzzles");
+  await tab.until(() => document.querySelectorAll(".tile .medal").length === 3);
+  const [gold, silver, bronze] = ["rgb(255, 203, 69)", "rgb(211, 220, 228)", "rgb(217, 140, 82)"];
+  assert.deepEqual(await tab.colors(".tile .medal", "backgroundColor"), [gold, silver, bronze]);
+}
+
 // Wins First Pass without skipping ahead, and counts the notes before the win and after it.
 async function notesOfAWin(clicksOnSound) {
   const tab = await openTab();
@@ -142,6 +158,7 @@ async function notesStartOnlyWithSoundOn() {
 try {
   await scuffsTurnGold();
   await eachDirectionHasItsOwnColor();
+  await eachMedalHasItsOwnColor();
   await notesStartOnlyWithSoundOn();
 } finally {
   chromium.stdio[3].end();

@@ -27,6 +27,26 @@ pub view Help(on.close) {
           "Five seconds after it leaves, each is read as one of eight directions, shown by its color. "
           "One that doesn't match gets a ring, with a dot where it should point."
         </p>
+        <h3>"Earn a medal"</h3>
+        <p>
+          "Win a day or one of the twelve with no hint for Gold. "
+          "If hints gave only starting gates it's Silver, and if any gave a whole slide, Bronze. "
+          "Every hint that you've taken on that puzzle counts, in any try or tab, and a note by Hint "
+          "says when the next would lower your medal. Undo is free. "
+          "Your first win fixes the medal for good. Links and free play earn none."
+        </p>
+        <h3>"Come back each day"</h3>
+        <p>
+          "Today opens a new puzzle at your own midnight, and has a dot until you've won it. "
+          "Mondays and Tuesdays are made in one slide, Wednesdays to Fridays in two, and weekends in three. "
+          "The calendar in Puzzles has every day since 1 January 2027, with its medal or your best score. "
+          "To share a day, send its address."
+        </p>
+        <h3>"Keep a streak"</h3>
+        <p>
+          "Your streak is the run of days, up to today or yesterday, that you won on their own dates. "
+          "A late win earns its medal, but doesn't mend a streak."
+        </p>
       </div>
       <div>
         <Rose/>
