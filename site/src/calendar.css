@@ -24,4 +24,4 @@ h3 { margin: 0 auto 0 0; color: var(--muted-foreground); font: italic 400 1rem v
 .day small { color: var(--muted-foreground); font-size: 0.65rem; line-height: 1rem }
 .day :global(.medal) { display: block; margin-inline: 1px; padding: 0 }
 
-.streak { margin: 0.5rem 0 0; color: var(--brass); font: 400 1.15rem var(--font-heading); text-align: center }
+.streak { margin: 0; color: var(--brass); font: 400 1rem var(--font-heading) }

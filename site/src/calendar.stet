@@ -22,6 +22,7 @@ pub view Calendar(on.pick: Date) {
   <section class="calendar" aria-label="Calendar">
     <div class="month">
       <h3 aria-live="polite">{month_text(@month)}</h3>
+      <p class="streak">{streak_text(session.streak_days)}</p>
       <button
         class="ghost icon"
         aria-label="Previous month"
@@ -45,7 +46,6 @@ pub view Calendar(on.pick: Date) {
         <Day day={day} on.pick={on.pick(day)}/>
       }
     </div>
-    <p class="streak">{streak_text(session.streak_days)}</p>
   </section>
 }
 
