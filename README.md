@@ -23,30 +23,31 @@ It's written in Stet, whose pages are experimental. It has been tried only in Ch
 Pick a numbered gate, drag on the glass to aim, choose a pace and a spin, and press **Slide**. Or drag
 from a gate onto the glass and let go. **How to play** lists the keys.
 
-One notch of aim can change half the needles, so the table gives clues. The slides that made the
-picture left white scuffs, which turn gold when your course follows them. Their spins and their order
-are yours to find. A needle that doesn't match is ringed, with a dot where it should point. Undo is
-free, hints cost only a medal, and any slides that match the picture win, whether or not they're the recorded ones.
+One notch of aim can change half the needles, so the table gives clues. The slides that made the picture
+left white scuffs, which turn gold when your course follows them. Their spins and their order are yours
+to find. A needle that doesn't match is ringed, with a dot where it should point. Undo is free, hints
+cost only a medal, and any slides that match the picture win, whether or not they're the recorded ones.
 
 There are twelve puzzles on six tables, and the browser keeps your best score on each. In
 **Free play**, your own slides become a puzzle that you can send as a link, and the browser keeps
 the pattern that you left on each table.
 
 Once you move on from a friend's link, Back returns to it, and a reload doesn't. No other move adds a
-step for Back. Forward from the link opens what an address with no link does.
+step for Back. Forward from the link opens the day that you left, or else what a bare address does.
 
 A double click or tap that closes a dialog does just what a single one does. For half a second, another
 press on that spot is ignored.
 
 On a phone of 390x664, 390x800 or 844x390, a puzzle shows these together without scrolling: the whole
 table, at least 300 pixels across, the picture, the tally, the advice with its button, Pace, Spin, Slide
-and Undo, the newest hint, and a win's medal and streak. The table stays put as the advice changes. The Gate and Aim sliders and the list of slides
-come below, and nothing scrolls sideways.
+and Undo, the newest hint, and a win's medal and streak. The table stays put as the advice changes. The
+Gate and Aim sliders and the list of slides come below, and nothing scrolls sideways.
 
 ## The days
 
 Every date from 1 January 2027 on has a puzzle. **Today** opens the one for your local date, and is
-marked until that's won. **Puzzles** has a calendar, from which any day up to today opens.
+marked until that's won. **Puzzles** has a calendar, which begins at this month. Any day up to today
+opens from it, and shows its medal, or else any best score.
 
 - Mondays and Tuesdays are made in one slide, Wednesdays to Fridays in two, and weekends in three. The
   tables take turns daily in Free play's order, starting with Furrows.
@@ -54,11 +55,13 @@ marked until that's won. **Puzzles** has a calendar, from which any day up to to
   slide can be left out, and one made in two or three can't be won in one. Each slide's four scuffs fit
   just one gate, aim and pace.
 - A date gives everyone the same picture, for good. None is one of the twelve's, or comes twice within
-  365 days.
+  365 days. There are 378, so they begin again on 14 January 2028, as new days with their own tries and
+  medals.
 - At midnight the open puzzle stays, and Today, the calendar and the streak move on.
 - After a day's win, Next puzzle opens the latest unwon day up to today. If there's none, it isn't offered.
 - While a day is open, the address is like `?day=2027-03-01`. A date that isn't out yet, is before 2027 or
-  isn't real gets a notice, and then what a bare address opens. With `puzzle` in the address, `day` is ignored.
+  isn't real gets a notice, and then what a bare address opens. The address stays until you move on, so a
+  reload after midnight opens the day. With `puzzle` in the address, even a broken one, `day` is ignored.
 - The streak is the run of days, ending today or yesterday, each first won on its own date, going by the
   local date when the win was scored. A late win earns its medal, but mends no streak.
 
@@ -70,6 +73,9 @@ and Bronze if any gave a whole slide. Undo is free. Links and free play earn non
 - Every hint taken on that puzzle in this browser before the win counts, in any tab, even if the try has
   since lost it. A hint that's taken again, in another tab or try, gives nothing new, and costs no more.
 - The first win fixes the medal for good. Until then, a note by Hint says when the next would lower it.
+- A link is a puzzle of its own, even with the slides of a day or one of the twelve, so its hints cost
+  nothing.
+- If storage is full, the page says so, and hints and medals last only in that tab, until it's reloaded.
 - A puzzle that was solved before there were medals stays "Solved", and its next win earns its medal.
   Hints in a try that was saved then count.
 
@@ -77,12 +83,13 @@ and Bronze if any gave a whole slide. Undo is free. Links and free play earn non
 
 A try is a puzzle's slides and the hints taken.
 
-- Each day and each of the twelve keeps its try through reloads and visits elsewhere. So does one friend's link,
-  the last on which you made a slide or took a hint. Opening, undoing or winning another doesn't replace it.
+- Each day and each of the twelve keeps its try through reloads and visits elsewhere. So does one
+  friend's link, the last on which you made a slide or took a hint. Opening, undoing or winning another
+  doesn't replace it.
 - A slide that was still playing out comes back settled, and is scored then.
 - A win stays on show, but its puzzle next opens bare, without hints. If you take back a slide of it
   first, what's left is a try again, hints and all.
-- An address with no link opens the one of the twelve that was last opened or played, in any tab. If
+- An address with no link or day opens the one of the twelve that was last opened or played, in any tab. If
   that's solved, or there's none, it opens the first that's unsolved.
 - Tabs on one puzzle each go on showing their own try, and the latest change is the one that's kept.
   A slide, an undo, a hint and a win are changes.
@@ -95,7 +102,7 @@ These are proved, for calls that return. The files are in site/src.
 
 | Rule | Where |
 |-|-|
-| Every picture, even from a link, is what one to three recorded slides leave on that table, and differs from how the table begins. | puzzle.stet |
+| Every picture, even from a link or for a day, is what one to three recorded slides leave on that table, and differs from how the table begins. | puzzle.stet |
 | Repeating the recorded slides gives a perfect score. | game.stet |
 | A game has at most three slides. One is accepted exactly when the last has settled and fewer than three are used. | game.stet |
 | After a slide there's no score until the magnet's whole course and 300 more ticks have passed. | game.stet |
@@ -105,12 +112,18 @@ These are proved, for calls that return. The files are in site/src.
 | The score is the number of needles that read as pictured, and is perfect exactly when they all do. | compass.stet, game.stet |
 | The misses are the other needles, each listed once, and nothing else. There are none during a slide or in free play. | game.stet |
 | The magnet never overlaps a stud, and is off the glass within 420 ticks. | slide.stet |
-| Noting a score keeps it or the old best, whichever is a win or else has more matches, and adds or changes no other level's. A win, and only a win, makes a level solved, and it stays so. | progress.stet |
+| Noting a score keeps it or the old best, whichever is a win or else has more matches, and adds or changes no other level's or day's. A win, and only a win, makes a level solved, and it stays so. | progress.stet |
 | A game that's begun from a try's slides has just the needles and score of one in which they were made by hand, and at most three slides. | tries.stet, game.stet |
 | A puzzle takes up the saved try that it's handed if that was made on the same table for the same recording. Otherwise it gets no slides or hints. | tries.stet |
 | Each slide has a fixed number in a link, which reads back as that slide. | code.stet |
 | A slide wipes off one track of scuffs if one is left that has its gate, aim and pace, and no other. | scuffs.stet |
 | A player is on course exactly while their slides begin the recording. Otherwise the slide that's named is the first that differs. Its spin or order is blamed exactly when a recorded slide that's still to come has its gate, aim and pace. | coaching.stet |
+| A first win earns Gold exactly when no hint has been noted for that puzzle, Bronze exactly when the noted hints give a whole slide, and otherwise Silver. Noting hints never lowers their count, or changes another puzzle's. | medals.stet, hints.stet |
+| Once a tab has a puzzle's medal, no hint or later win changes it or its date, whether that win is its own or another tab's. | medals.stet |
+| The next hint is said to cost a medal exactly when there's none yet and it would lower the one to come. The medal that's named is the lower one. | medals.stet |
+| The streak counts the whole run of days that were won on their own dates, back from today if today was, and otherwise from yesterday. | streak.stet |
+| The day that's offered next is the latest unwon one from 1 January 2027 to today, and there's none only if all are won. | streak.stet |
+| A written date can be played exactly when it's a real one from 1 January 2027 to today. It "isn't out yet" exactly when it's a real one from 2027 on that's after today. | days.stet |
 
 The proofs stop at those files. These are only tested:
 
@@ -119,13 +132,20 @@ The proofs stop at those files. These are only tested:
 - That the magnet gets anywhere, since its claims only limit a course. A test follows all 3,024 courses
   from their gates to the rail.
 - That pictures never change. pictures.tests holds the twelve levels' and six links', needle by needle,
-  and a hash of every bit that each of the 1,008 first slides leaves on each table.
+  a hash of all the days', and a hash of every bit that each of the 1,008 first slides leaves on each table.
+- That the days are fair, have the right table and number of slides, and don't repeat too soon. days.tests
+  checks all 378, and tries all 1,008 single slides against each.
+- That every hint is noted, that medals are saved and reach other tabs, and that old tries' hints count.
+  The two tabs' walks check medals too. A browser has no lock on its storage, so a win can't take account
+  of what another tab did in the last few milliseconds.
+- Finding the local date, what moves on at midnight, the calendar, and a day's address.
 - What the claims share with the code: the eight directions' vectors, the measures of "closer" and of
   distance, and the sizes of the magnet and the studs.
 - That the page runs 60 ticks a second on slow and fast screens, which makes the settling period
   five seconds, and waits while it's hidden. **Skip ahead** runs the remaining ticks at once.
 - That the page's JavaScript gets the same pictures as the build. Page tests win all twelve levels,
-  and read back the six links' pictures.
+  and read back the six links' pictures and some days'. `stet test --js`, which the gate doesn't run, gave
+  the same hash of all the days'.
 - That in those twelve, the needles have really stopped, no recorded slide can be left out, and the
   scuffs fit just one gate, aim and pace. A link's four scuffs for each slide fit just one gate and aim,
   and the page says if the pace is wrong. It may have a slide to spare, or needles that haven't stopped.
@@ -133,25 +153,33 @@ The proofs stop at those files. These are only tested:
   saved, with other tabs open too. That each table keeps its pattern, and that tabs share it.
 - Saving and finding tries, and all else under "What's kept of a try". Two tabs take drawn walks through
   the page, and have to show what a model of games played by hand does.
-- Back and Forward, a link's text, which scuffs light up, the gestures, the keys, the hints and the advice's words.
-- That it fits those three phones with every advice, and that a double click or tap doesn't fall through
-  a dialog. These run in Chromium, and no real phone has been tried.
+- Back and Forward, a link's text, which scuffs light up, the gestures, the keys, the hints and the
+  advice's words.
+- That it fits those three phones with every advice, hint and medal, and that a double click or tap
+  doesn't fall through a dialog. These run in Chromium, and no real phone has been tried.
 - What's drawn. Tests read back the needles, at rest and swinging, and the chains, misses, scuffs, magnet
   and wake. They read the SVG and not its pixels, so most of the styling is unchecked.
-- That scuffs are white and turn gold, that the eight directions have eight colors, and that notes start
-  with Sound on and none with it off. A page test can't observe these, so test/colors_and_sound.mjs asks
-  Chromium, and runs only with `--scripts`. Nobody has listened to the sound.
+- That scuffs are white and turn gold, that the eight directions and three medals have their colors, and
+  that notes start with Sound on and none with it off. A page test can't observe these, so
+  test/colors_and_sound.mjs asks Chromium, and runs only with `--scripts`. Nobody has listened to the
+  sound.
+
+How soon a day opens was measured by hand: 0.1 seconds for one of three slides, or 0.4 with the processor
+slowed four times. Loading the page at a day, that slowly and with ten years of medals, took 0.8.
 
 ## The code
 
 The rules have no vars or views. Read them in the order vector, compass, slide, needles, board, puzzle
-and game, and then tries. session.stet holds the page's state, saved_tries.stet keeps tries in the
-browser, and app.stet puts the views together.
+and game, and then tries, days, medals and streak. session.stet holds the page's state, today.stet
+follows the clock, saved_tries.stet and saved_medals.stet use the browser's storage, and app.stet puts
+the views together.
 
-catalog.stet lists the levels' slides, which scout/main.stet found. The needles are chaotic, so any
-change to the physics or a table would change its pictures, those of links included. That isn't
+catalog.stet lists the levels' slides, which scout/main.stet found, and almanac.txt the days', which
+scout/almanac.stet found. The needles are chaotic, so any
+change to the physics or a table would change its pictures, those of links and days included. That isn't
 allowed, and fails pictures.tests.
 
 The page uses Stet's look, icons, dialog, shortcuts and toasts. It leaves out extra/undo, since a game
 is its list of slides and undoing replays all but the last; tabs, since free play is the same screen
-with another game on it; and tooltips, since the buttons lose their words only on a narrow screen.
+with another game on it; extra/data_table, since the calendar is a grid of buttons, with no rows to sort
+or turn into cards; and tooltips, since the buttons lose their words only on a narrow screen.
