@@ -33,7 +33,8 @@ There are twelve puzzles on six tables, and the browser keeps your best score on
 the pattern that you left on each table.
 
 Once you move on from a friend's link, Back returns to it, and a reload doesn't. No other move adds a
-step for Back. Forward from the link opens the day that you left, or else what a bare address does.
+step for Back. Forward from the link opens the day that you were on, if any, or else what a bare
+address does.
 
 A double click or tap that closes a dialog does just what a single one does. For half a second, another
 press on that spot is ignored.
@@ -46,7 +47,7 @@ Gate and Aim sliders and the list of slides come below, and nothing scrolls side
 ## The days
 
 Every date from 1 January 2027 on has a puzzle. **Today** opens the one for your local date, and is
-marked until that's won. **Puzzles** has a calendar, which begins at this month. Any day up to today
+marked until that's won. **Puzzles** has a calendar, which opens at this month. Any day up to today
 opens from it, and shows its medal, or else any best score.
 
 - Mondays and Tuesdays are made in one slide, Wednesdays to Fridays in two, and weekends in three. The
@@ -138,9 +139,11 @@ The proofs stop at those files. These are only tested:
 - That every hint is noted, that medals are saved and reach other tabs, and that old tries' hints count.
   The two tabs' walks check medals too. A browser has no lock on its storage, so a win can't take account
   of what another tab did in the last few milliseconds.
-- Finding the local date, what moves on at midnight, the calendar, and a day's address.
+- Finding the local date, what moves on at midnight, the calendar, and a day's address. Catching up
+  after a device has slept or changed its zone was only tried by hand.
 - What the claims share with the code: the eight directions' vectors, the measures of "closer" and of
-  distance, and the sizes of the magnet and the studs.
+  distance, the sizes of the magnet and the studs, the order of the hints, and the name that a day's
+  medal is kept under.
 - That the page runs 60 ticks a second on slow and fast screens, which makes the settling period
   five seconds, and waits while it's hidden. **Skip ahead** runs the remaining ticks at once.
 - That the page's JavaScript gets the same pictures as the build. Page tests win all twelve levels,
@@ -175,9 +178,8 @@ follows the clock, saved_tries.stet and saved_medals.stet use the browser's stor
 the views together.
 
 catalog.stet lists the levels' slides, which scout/main.stet found, and almanac.txt the days', which
-scout/almanac.stet found. The needles are chaotic, so any
-change to the physics or a table would change its pictures, those of links and days included. That isn't
-allowed, and fails pictures.tests.
+scout/almanac.stet found. The needles are chaotic, so any change to the physics or a table would change
+its pictures, those of links and days included. That isn't allowed, and fails pictures.tests.
 
 The page uses Stet's look, icons, dialog, shortcuts and toasts. It leaves out extra/undo, since a game
 is its list of slides and undoing replays all but the last; tabs, since free play is the same screen
