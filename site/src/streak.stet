@@ -35,7 +35,9 @@ pub fn latest_unwon(ledger: Ledger, today: Date) -> Date? {
 
   var day = today
   while day >= first_day {
-    invariant every later: Date { if day < later <= today { is_won(ledger, later) } }
+    invariant every later: Date {
+      if day < later <= today { is_won(ledger, later) }
+    }
 
     if not is_won(ledger, day) { return day }
     day = try day.plus_days(-1)

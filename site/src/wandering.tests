@@ -155,9 +155,7 @@ fn Model.expect_medal_shown(self, tab: BrowserTab, played: Played) {
     told = @told.get(index) else []
     next = medal_after(told + played.hints_after(played.hints_taken + 1))
     if played.is_won() { won.push(@medals[index]) }
-    if not @medals.has(index) and next != medal_after(told) {
-      cost = "Next hint: {next} at best"
-    }
+    if not @medals.has(index) and next != medal_after(told) { cost = "Next hint: {next} at best" }
   }
 
   expect award(tab) == won and hint_cost(tab) == cost
