@@ -41,8 +41,25 @@ press on that spot is ignored.
 
 On a phone of 390x664, 390x800 or 844x390, a puzzle shows these together without scrolling: the whole
 table, at least 300 pixels across, the picture, the tally, the advice with its button, Pace, Spin, Slide
-and Undo, the newest hint, and a win's medal and streak. The table stays put as the advice changes. The
+and Undo, Show me, the newest hint, and a win's medal and streak. The table stays put as the advice changes. The
 Gate and Aim sliders and the list of slides come below, and nothing scrolls sideways.
+
+## Show me
+
+The twelve, the days and friends' links have **Show me** beside the picture, won or not. Free play
+doesn't. It's disabled while your own slide plays out.
+
+- The table goes back to how it begins, and the recorded slides play out in order, just as they do by
+  hand. Each starts when the last has settled, and Skip ahead ends only the one that's playing. The advice
+  gives each one's full hint, and at the end the needles stay as pictured.
+- Meanwhile the tally is "–", and there are no rings, scuffs or dotted course. Aiming, Pace, Spin, Slide,
+  Undo, Start over and Hint do nothing. Your own slides and hints stay listed.
+- The button reads **Done**, which at any moment puts back your slides, tally and lined-up slide, or your
+  win. A reload, or opening anything else, ends the showing too. Picking the puzzle that's open doesn't.
+- Watching never wins, and changes no try, best score or kept link. Other tabs don't start showing.
+- **Watching before the first win makes the medal Bronze at best.** The ticket doesn't say what it costs,
+  but it gives whole slides as hints, so the rule under Medals applies. Otherwise anyone could watch, and
+  copy the slides for Gold.
 
 ## The days
 
@@ -73,9 +90,12 @@ and Bronze if any gave a whole slide. Undo is free. Links and free play earn non
 
 - Every hint taken on that puzzle in this browser before the win counts, in any tab, even if the try has
   since lost it. A hint that's taken again, in another tab or try, gives nothing new, and costs no more.
-- The first win fixes the medal for good. Until then, a note by Hint says when the next would lower it.
-- A link is a puzzle of its own, even with the slides of a day or one of the twelve, so its hints cost
-  nothing.
+- Show me counts as a hint that gave a whole slide, from the moment that it's pressed, though it adds
+  nothing to the list of hints.
+- The first win fixes the medal for good. Until then, a note by Hint says when the next would lower it,
+  and one by Show me says when watching would.
+- A link is a puzzle of its own, even with the slides of a day or one of the twelve, so its hints and
+  its Show me cost nothing.
 - If storage is full, the page says so, and hints and medals last only in that tab, until it's reloaded.
 - A puzzle that was solved before there were medals stays "Solved", and its next win earns its medal.
   Hints in a try that was saved then count.
