@@ -17,7 +17,7 @@ fn is_lit(scuff: Scuff) -> Bool {
 }
 
 pub view Scuffs() {
-  if session.is_solved { return }
+  if session.is_solved or session.is_showing { return }
 
   <g class="scuffs" class.dimmed={session.phase != :resting}>
     for i, scuff in @tracks_left.flat_map(track => track.scuffs) key i {
@@ -41,7 +41,7 @@ view ScuffMark(scuff: Scuff) {
 pub view Misses() {
   puzzle = session.puzzle else return
 
-  for i in session.game.misses() {
+  for i in session.on_table().misses() {
     <Miss pivot={puzzle.board.pivots[i]} wanted={puzzle.picture[i]}/>
   }
 }

@@ -10,10 +10,8 @@ pub view Controls() {
     <button class="primary" disabled={not session.can_slide} on.click={session.launch()}>
       <Icon name={icons.magnet}/>"Slide"
     </button>
-    <button disabled={session.slides.is_empty()} on.click={session.undo()}>"Undo"</button>
-    <button disabled={session.slides.is_empty()} on.click={session.start_over()}>
-      "Start over"
-    </button>
+    <button disabled={not session.can_undo} on.click={session.undo()}>"Undo"</button>
+    <button disabled={not session.can_undo} on.click={session.start_over()}>"Start over"</button>
     if session.puzzle is not none {
       <button
         aria-describedby="hint-cost"

@@ -26,12 +26,18 @@ label { margin-top: 0.75rem }
 .tally strong { display: block; font: 400 3.2rem/1 var(--font-heading); font-variant-numeric: lining-nums }
 .tally.perfect { color: var(--brass) }
 
+/* The columns are fixed, so that the button stays put as its name and the tally change. */
+.making { display: grid; grid-template-columns: repeat(auto-fit, minmax(6rem, 1fr)); align-items: end; gap: 0.4rem }
+.show-me { display: grid; width: 5.25rem }
+.show-me button { padding-inline: 0 }
+
 @media (width < 52rem), (width < 62rem) and (height < 30rem) {
-  .brief { grid-template-columns: clamp(7rem, 100svh - 41rem, 9.5rem) minmax(0, 11rem); justify-content: center }
+  .brief { grid-template-columns: clamp(7rem, 100svh - 41rem, 9.5rem) minmax(0, 13.5rem); justify-content: center; gap: 0.625rem }
   h2 { font-size: 1.25rem }
   .date { white-space: nowrap }
   p { margin: 0 }
   .blank { padding: 0.5rem }
+  .making { grid-template-columns: minmax(0, 1fr) auto; align-items: center }
   .tally { margin-top: 0.15rem }
   .tally strong { display: inline; font-size: 2rem }
 }

@@ -25,13 +25,32 @@ view Challenge(puzzle: Puzzle) {
     } else {
       <h2>"A friend's puzzle"</h2>
     }
-    <p class="muted">"Made in {puzzle.recording.size.with_noun("slide", "slides")}"</p>
-    <p class="tally" class.perfect={session.is_solved}>
-      <strong>
-        if session.score is some(score) { "{score.matches}" } else { "–" }
-      </strong>
-      " of {puzzle.picture.size} match"
-    </p>
+    <div class="making">
+      <div>
+        <p class="muted">"Made in {puzzle.recording.size.with_noun("slide", "slides")}"</p>
+        <p class="tally" class.perfect={session.is_solved}>
+          <strong>
+            if session.score is some(score) { "{score.matches}" } else { "–" }
+          </strong>
+          " of {puzzle.picture.size} match"
+        </p>
+      </div>
+      <ShowMe/>
+    </div>
+  </div>
+}
+
+// It's one button under both names, so that it keeps the focus.
+view ShowMe() {
+  <div class="show-me">
+    <button
+      class="small"
+      class.primary={session.is_showing}
+      disabled={not session.can_show}
+      on.click={if session.is_showing { session.end_showing() } else { session.start_showing() }}
+    >
+      if session.is_showing { "Done" } else { "Show me" }
+    </button>
   </div>
 }
 

@@ -4,10 +4,12 @@ import ./slide { Magnet, Spin, magnet_radius }
 import ./svg
 
 pub view Courses() {
-  live last_path = session.slides.last().map(it => it.path(session.board.studs))
+  live last_path = session.slides_on_table.last().map(it => it.path(session.board.studs))
 
   if session.phase != :resting and @last_path is some(path) {
+    // A showing's next slide would otherwise take over a wake that has faded.
     <polyline
+      key={session.slides_on_table.size}
       class="wake"
       class.fading={session.phase == :settling}
       points={svg.points(path[..session.ticks_glided])}
@@ -19,7 +21,7 @@ pub view Courses() {
 }
 
 pub view MagnetInPlay() {
-  if session.game.magnet() is some(magnet) {
+  if session.on_table().magnet() is some(magnet) {
     <Puck magnet={magnet}/>
   } else if session.can_slide {
     <g class="waiting" transform={svg.move_to(session.plan.magnet().position)}>

@@ -14,6 +14,7 @@ import ./progress { Progress }
 import ./puzzle { Puzzle }
 import ./saved_medals
 import ./saved_tries
+import ./showing { Showing }
 import ./slide { Slide, tick_seconds }
 import ./streak
 import ./today
@@ -36,24 +37,35 @@ live linked = code.decode(router.query("puzzle") else "")
 live asked_day = if router.query("puzzle") is none { router.query("day") } else { none }
 
 pub var source = addressed_source()
-pub var game = new_game(@source)
+var game = new_game(@source)
+
+// While there's one, it has the table, and the player's game waits as it is.
+var showing: Showing? = none
 
 // The slide that's being lined up.
 pub var plan = first_plan
 pub var hints_taken = hints_kept(@source)
 
-// The game changes on every frame, so each view reads just the part that it draws.
+pub fn on_table() -> Game {
+  if @showing is some(it) { it.game } else { @game }
+}
+
+// A game changes on every frame, so each view reads just the part that it draws.
 pub live board = @game.board
 pub live puzzle = @game.puzzle
 pub live recording = @puzzle?.recording else []
 pub live slides = @game.slides
-pub live frame = @game.frame()
-pub live phase = @game.phase()
-pub live ticks_glided = @game.ticks_glided()
-pub live score = @game.score()
+pub live slides_on_table = on_table().slides
+pub live frame = on_table().frame()
+pub live phase = on_table().phase()
+pub live ticks_glided = on_table().ticks_glided()
+pub live score = on_table().score()
+pub live is_showing = @showing is not none
+pub live can_show = @puzzle is not none and @game.phase() == :resting
 pub live is_solved = @score is some(it) and it.is_perfect()
-pub live can_slide = @game.can_slide() and not @is_solved
-pub live has_hint = not @is_solved and @hints_taken < 2 * @recording.size
+pub live can_slide = @game.can_slide() and not @is_solved and not @is_showing
+pub live can_undo = not @slides.is_empty() and not @is_showing
+pub live has_hint = not @is_solved and not @is_showing and @hints_taken < 2 * @recording.size
 pub live planned_path = @plan.path(@board.studs)
 
 pub live medal: Medal? = saved_medals.ledger.medal_on(try scored_name(@source))
@@ -232,6 +244,7 @@ fn put_on_table(next: Source) {
 
   @source = next
   @game = new_game(next)
+  @showing = none
   @plan = first_plan
   @hints_taken = hints_kept(next)
 }
@@ -254,13 +267,25 @@ pub fn launch() {
   keep_try()
 }
 
-pub fn skip_ahead() { advance(@game.ticks_left) }
+pub fn start_showing() {
+  if not @can_show { return }
+
+  @showing = Showing(@puzzle else return)
+}
+
+pub fn end_showing() { @showing = none }
+
+pub fn skip_ahead() { advance(on_table().ticks_left) }
 
 fn advance(ticks: Size) {
   if @phase == :resting { return }
 
-  @game.advance(ticks)
-  judge()
+  if edit @showing is some(it) {
+    it.advance(ticks)
+  } else {
+    @game.advance(ticks)
+    judge()
+  }
 }
 
 // A slide that was left playing out comes back settled, and hasn't been scored yet.
@@ -287,6 +312,8 @@ pub fn start_over() { rewind(0) }
 
 // The first slide that's taken back is lined up again, ready to be adjusted.
 fn rewind(kept: Size) {
+  if not @can_undo { return }
+
   @plan = @slides.get(kept) else return
   @game.rewind(kept)
   if is_kept() { keep_try() }

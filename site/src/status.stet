@@ -9,9 +9,16 @@ import ./slide { ticks_per_second }
 import ./wording { hint_text, slide_text, streak_text }
 
 live message = match session.phase {
+  _ if session.is_showing => showing_advice()
   :gliding => "The magnet is on the glass."
   :settling => "The needles are settling."
   :resting => if session.puzzle is none { free_play_advice() } else { advice() }
+}
+
+fn showing_advice() -> Text {
+  if session.phase == :resting { return "That's how it was made." }
+  shown = session.slides_on_table
+  "Showing {shown.size} of {session.recording.size}: {slide_text(shown[shown.size - 1])}"
 }
 
 fn free_play_advice() -> Text {
@@ -70,7 +77,7 @@ pub view Status() {
       }
     </div>
     if session.phase == :settling {
-      <span class="countdown">"{session.game.ticks_left.ceil_div(ticks_per_second)} s"</span>
+      <span class="countdown">"{session.on_table().ticks_left.ceil_div(ticks_per_second)} s"</span>
     }
     if session.phase != :resting {
       <button class="small" on.click={session.skip_ahead()}>"Skip ahead"</button>
