@@ -37,6 +37,7 @@ fn Phone.expect_all_in_view(self) {
     ".picture",
     ".tally",
     ".goal h2",
+    ".show-me button",
     ".message, .notice button, .award",
     ".actions button, .cost:not(:empty), .newest-hint",
     ".name",
@@ -170,5 +171,45 @@ test "the longest hint fits a phone, under the longest advice" {
   for _ in 0..3 { phone.tab.tap("Hint") }
   expect phone.tab.texts(css(".newest-hint"))
     == ["Hint: 12 o'clock, 50° right, gentle, counterclockwise (slide 1)"]
+  phone.expect_all_in_view()
+}
+
+test "on a phone, Show me and Done are in view with all the rest, and the table stays put" {
+  set_time_limit(5m)
+  phone = open_phone("/?day=2027-02-27", each(phones), true)
+  tab = phone.tab
+  button = tab.bounding_box("Show me")
+  for _ in 0..6 { tab.tap("Hint") }
+  phone.expect_all_in_view()
+
+  var plan = Slide { gate: 6 }
+  for next in days.puzzle_for(date_of("2027-02-27")).recording {
+    phone.press(keys_between(plan, next) + "sf")
+    plan = next
+  }
+
+  phone.expect_all_in_view()
+  for (label, advice) in [
+    ("Show me", "Showing 1 of 3: 1 o'clock"),
+    ("Skip ahead", "Showing 2 of 3: 11 o'clock, 25° left, brisk, counterclockwise"),
+    ("Skip ahead", "Showing 3 of 3"),
+    ("Skip ahead", "That's how it was made."),
+    ("Done", "Every needle matches"),
+  ] {
+    tab.tap(label)
+    expect notice(tab).starts_with(advice) and not tab.overflows_horizontally(css(".message"))
+    expect tab.bounding_box(css(".show-me button")) == button
+    phone.expect_all_in_view()
+  }
+
+  expect award(tab) == ["Bronze", "Streak: 0 days"]
+}
+
+test "the longest slide can be read on a phone as it's shown, beside the countdown" {
+  set_time_limit(120s)
+  phone = open_phone("/?puzzle=rings-1005-344", each(phones), true)
+  for label in ["Hint", "Show me"] { phone.tab.tap(label) }
+  while phone.tab.count(css(".countdown")) == 0 { wait(1s) }
+  expect notice(phone.tab) == "Showing 1 of 2: 12 o'clock, 50° right, gentle, counterclockwise"
   phone.expect_all_in_view()
 }
