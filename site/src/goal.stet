@@ -46,11 +46,15 @@ view ShowMe() {
     <button
       class="small"
       class.primary={session.is_showing}
+      aria-describedby="showing-cost"
       disabled={not session.can_show}
       on.click={if session.is_showing { session.end_showing() } else { session.start_showing() }}
     >
       if session.is_showing { "Done" } else { "Show me" }
     </button>
+    <small id="showing-cost">
+      if session.medal_after_showing is some(medal) { "{medal.label} at best" }
+    </small>
   </div>
 }
 

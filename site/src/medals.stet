@@ -3,6 +3,7 @@
 import json { Json }
 import time { Date }
 import ./hints { hint_on }
+import ./puzzle { max_slides }
 
 // They're in order, from best to worst.
 pub table Medal | label: Str {
@@ -48,6 +49,20 @@ pub fn Ledger.note_hints(edit self, name: Str, hints_taken: Size) {
   @hints[name] = max(@hints_on(name), hints_taken)
 }
 
+// A showing gives each slide's full hint, so it counts as taking them all.
+pub fn Ledger.note_showing(edit self, name: Str, slide_count: Size) {
+  require 0 < slide_count <= max_slides
+
+  claim @hints_on(name) == max(old @hints_on(name), 2 * slide_count)
+  claim every other: Text { other == name or @hints_on(other) == old @hints_on(other) }
+  claim identical(@wins, old @wins)
+
+  // Nobody who has been shown the answer earns more than Bronze by copying it.
+  claim medal_for(slide_count, @hints_on(name)) == :bronze
+
+  @note_hints(name, 2 * slide_count)
+}
+
 // Takes in a win whose medal has been decided, perhaps by another tab.
 pub fn Ledger.keep_win(edit self, name: Str, win: Win) {
   claim @wins.get(name) == (old @wins.get(name) else win)
@@ -85,4 +100,15 @@ pub fn Ledger.lowered_by_hint(self, name: Str, slide_count: Size, hints_taken: S
   if @wins.has(name) or hints_taken < @hints_on(name) { return none }
   next = medal_for(slide_count, hints_taken + 1)
   if next == medal_for(slide_count, hints_taken) { none } else { next }
+}
+
+// What the medal would fall to, if the player watched. It's none if that would cost nothing.
+pub fn Ledger.lowered_by_showing(self, name: Str, slide_count: Size, hints_taken: Size) -> Medal? {
+  require slide_count > 0
+
+  spec before = medal_for(slide_count, max(@hints_on(name), hints_taken))
+  claim result == if @wins.has(name) or before == :bronze { none } else { some(Medal.bronze) }
+
+  if @wins.has(name) or max(@hints_on(name), hints_taken) > slide_count { return none }
+  :bronze
 }

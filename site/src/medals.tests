@@ -34,3 +34,18 @@ test "only the first gate and the first whole slide lower a medal, and only once
   ledger.note_win("Two Comets", 2, monday)
   expect ledger.lowered_by_hint("Two Comets", 2, 2) is none
 }
+
+test "a showing lowers the medal to come to Bronze, and leaves one that's won" {
+  var ledger = Ledger()
+  expect [0, 3, 4].map(taken => ledger.lowered_by_showing("Swarm", 3, taken))
+    == [some(Medal.bronze), some(Medal.bronze), none]
+
+  ledger.note_win("Riptide", 3, monday)
+  for name in ["Swarm", "Riptide"] {
+    ledger.note_showing(name, 3)
+    expect ledger.lowered_by_showing(name, 3, 0) is none
+    ledger.note_win(name, 3, tuesday)
+  }
+
+  expect ledger.medal_on("Swarm") == :bronze and ledger.medal_on("Riptide") == :gold
+}

@@ -37,14 +37,14 @@ fn Phone.expect_all_in_view(self) {
     ".picture",
     ".tally",
     ".goal h2",
-    ".show-me button",
+    ".show-me button, #showing-cost:not(:empty)",
     ".message, .notice button, .award",
     ".actions button, .cost:not(:empty), .newest-hint",
     ".name",
     ".segmented button",
   ].map(it => css(it)) + ["Slide", "Undo"]
   anything = @tab.bounding_boxes(
-    css("h1, h2, p, li, label, input, button, .cost, .name, .setting, .tabletop, .picture")
+    css("h1, h2, p, li, label, input, button, small, .name, .setting, .tabletop, .picture")
   )
   for target in needed {
     for box in @tab.bounding_boxes(target) {

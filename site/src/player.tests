@@ -71,6 +71,8 @@ pub fn award(tab: BrowserTab) -> List<Text> { tab.texts(css(".award > *")) }
 
 pub fn hint_cost(tab: BrowserTab) -> Text { tab.texts(css(".cost")).join("") }
 
+pub fn showing_cost(tab: BrowserTab) -> Text { tab.texts(css("#showing-cost")).join("") }
+
 pub fn title(tab: BrowserTab) -> Text { tab.texts(css(".goal h2")).join("") }
 
 pub fn pick_level(tab: BrowserTab, name: Str) {

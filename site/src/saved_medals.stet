@@ -30,12 +30,22 @@ fn caught_up(take known: Ledger) -> Ledger {
 // This is none if nothing that can be read is saved.
 fn saved_win(key: Str) -> Win? { json.try_decode<Win>(try Storage.get(:local, key)) }
 
-// If there's no room for the key, it's tried again at the try's next change.
 pub fn note_hints(name: Str, hints_taken: Size) {
-  if hints_taken == 0 { return }
-
   @ledger.note_hints(name, hints_taken)
-  _ = Storage.set(:local, "medals/{name}/hints/{hints_taken}", "")
+  _ = save_hints(name)
+}
+
+pub fn note_showing(name: Str, slide_count: Size) {
+  @ledger.note_showing(name, slide_count)
+  if not save_hints(name) and not @ledger.wins.has(name) {
+    toasts.show("This browser won't save your hints, so a reload would lose them.", kind: :warning)
+  }
+}
+
+// Returns false if there's no room for the key, which is tried again at the try's next change.
+fn save_hints(name: Str) -> Bool {
+  count = @ledger.hints_on(name)
+  count == 0 or Storage.set(:local, "medals/{name}/hints/{count}", "")
 }
 
 pub fn note_win(name: Str, slide_count: Size) {

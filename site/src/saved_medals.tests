@@ -1,6 +1,7 @@
 import test_tabs { BrowserTab, css, open_blank_tab, open_tab }
 import ./player {
-  award, hint_cost, hints, pick_level, play, play_out, solve_first_puzzle, standings, tally,
+  award, hint_cost, hints, pick_level, play, play_out, showing_cost, solve_day, solve_first_puzzle,
+  standings, tally,
 }
 import ./slide { Slide }
 
@@ -153,4 +154,54 @@ test "with storage full, hints still count, and the player is told that the meda
   solve_first_puzzle(tab)
   expect award(tab) == ["Silver"]
   expect tab.has_text(css(".toast"), "This browser won't save your medal")
+}
+
+test "even a glimpse of a showing makes the first win Bronze, after a reload or in another tab" {
+  set_time_limit(120s)
+  address = each("/", "/?day=2027-02-27")
+  (tab, other) = (open_tab(address), open_tab(address))
+  expect showing_cost(tab) == "Bronze at best" and hint_cost(tab) == "Next hint: Silver at best"
+  tab.click("Show me")
+  tab.reload()
+  for it in [tab, other] {
+    expect hints(it).is_empty() and showing_cost(it) == "" and hint_cost(it) == ""
+  }
+
+  if address == "/" { solve_first_puzzle(other) } else { solve_day(other) }
+  expect award(other)[0] == "Bronze"
+}
+
+test "watching costs nothing on a link, on another puzzle, or after the first win" {
+  set_time_limit(120s)
+  tab = open_tab("/?puzzle=furrows-360")
+  expect showing_cost(tab) == ""
+  tab.click("Show me")
+  pick_level(tab, "2. Millrace")
+  tab.click("Show me")
+  pick_level(tab, "1. First Pass")
+  expect showing_cost(tab) == "Bronze at best"
+  solve_first_puzzle(tab)
+  expect showing_cost(tab) == ""
+  for label in ["Show me", "Done", "Undo"] { tab.click(label) }
+  play_out(tab)
+  tab.reload()
+  expect standings(tab)[..2] == ["Gold", "Not tried"]
+}
+
+test "with storage full, a showing still counts, and is saved at the first change that has room" {
+  set_time_limit(120s)
+  tab = open_tab("/")
+  tab.set_storage_full(true)
+  tab.click("Show me")
+  expect tab.has_text(css(".toast"), "This browser won't save your hints")
+  tab.click("Done")
+  if each(false, true) {
+    tab.set_storage_full(false)
+    play_out(tab)
+    tab.click("Undo")
+    tab.reload()
+  }
+
+  solve_first_puzzle(tab)
+  expect award(tab) == ["Bronze"]
 }

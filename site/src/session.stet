@@ -77,6 +77,10 @@ pub live medal_after_hint: Medal? = if @has_hint and scored_name(@source) is som
   none
 }
 
+// This is none unless watching would lower the medal.
+pub live medal_after_showing: Medal? =
+  saved_medals.ledger.lowered_by_showing(try scored_name(@source), @recording.size, @hints_taken)
+
 pub live scuffs_per_slide = if @source is :level(index) {
   levels[index].scuffs_per_slide
 } else {
@@ -271,6 +275,7 @@ pub fn start_showing() {
   if not @can_show { return }
 
   @showing = Showing(@puzzle else return)
+  if scored_name(@source) is some(name) { saved_medals.note_showing(name, @recording.size) }
 }
 
 pub fn end_showing() { @showing = none }
