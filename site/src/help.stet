@@ -27,6 +27,12 @@ pub view Help(on.close) {
           "Five seconds after it leaves, each is read as one of eight directions, shown by its color. "
           "One that doesn't match gets a ring, with a dot where it should point."
         </p>
+        <h3>"Watch it being made"</h3>
+        <p>
+          "Show me, beside the picture, plays the slides that made it, and gives each one's full hint. "
+          "Done puts back what you had. Watching isn't a win, and if you watch before your first, "
+          "your medal is Bronze at best."
+        </p>
         <h3>"Earn a medal"</h3>
         <p>
           "Win a day or one of the twelve with no hint for Gold. "
