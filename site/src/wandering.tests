@@ -6,7 +6,7 @@ import ./catalog { levels, puzzles }
 import ./code
 import ./game { Game }
 import ./player {
-  award, hint_cost, hints, line_up, pick_level, slides_made, standings, tally, title,
+  award, hint_cost, hints, line_up, pick_level, showing_cost, slides_made, standings, tally, title,
 }
 import ./slide { Slide }
 import ./svg
@@ -15,7 +15,7 @@ import ./wording { hint_text, slide_text }
 with test_tabs
 
 type Place = level(Int) | link(Text)
-data Played { place: Place, game: Game, hints_taken: Int = 0 }
+data Played { place: Place, game: Game, hints_taken: Int = 0, is_watching: Bool = false }
 
 data Model {
   kept: Map<Text, Played> = Map(),
@@ -91,9 +91,15 @@ fn Model.arrive(edit self, place: Place) -> Played {
   played
 }
 
-type Change = right_slide | wrong_slide | slide_cut_short | undo | hint
+type Change = right_slide | wrong_slide | slide_cut_short | undo | hint | watch
 
 fn Model.change(edit self, tab: BrowserTab, edit played: Played, change: Change, gate: slide.Gate) {
+  if played.is_watching {
+    tab.click("Done")
+    played.is_watching = false
+    expect_shown(tab, played)
+  }
+
   if played.game.phase() != :resting and change != :undo and change != :hint {
     tab.click("Skip ahead")
     @settle(edit played)
@@ -113,6 +119,17 @@ fn Model.change(edit self, tab: BrowserTab, edit played: Played, change: Change,
       if played.place is :level(index) {
         @told.get_or_insert(index, []).extend(played.hints_after(played.hints_taken))
       }
+    }
+    :watch => {
+      tab.click("Show me")
+      for key in ["f", "z", "s"] { tab.press(key) }
+      played.is_watching = true
+      if played.place is :level(index) {
+        @told.get_or_insert(index, []).extend(recording.map(slide_text))
+      }
+
+      // Nothing of the try has changed, so there's nothing to keep.
+      return
     }
     else => {
       if played.is_won() or made == 3 { return }
@@ -138,8 +155,14 @@ fn expect_shown(tab: BrowserTab, played: Played) {
     == if played.place is :level(index) { levels[index].title } else { "A friend's puzzle" }
   expect slides_made(tab) == game.slides.map(slide_text)
   expect hints(tab) == played.hints_after(played.hints_taken).map(it => "Hint: {it}")
+  expect tab.texts(css(".show-me button")) == [if played.is_watching { "Done" } else { "Show me" }]
 
   score = game.score() else return
+  if played.is_watching {
+    expect tally(tab) == "– of {score.total} match"
+    return
+  }
+
   expect tally(tab) == "{score.matches} of {score.total} match"
   needles = List.filled_by(score.total, i => {
     transform = "{svg.move_to(game.board.pivots[i])} {svg.turn_to(game.frame()[i])}"
@@ -150,15 +173,16 @@ fn expect_shown(tab: BrowserTab, played: Played) {
 }
 
 fn Model.expect_medal_shown(self, tab: BrowserTab, played: Played) {
-  var won = List<Text>(), cost = ""
+  var won = List<Text>(), cost = "", cost_to_watch = ""
   if played.place is :level(index) {
     told = @told.get(index) else []
     next = medal_after(told + played.hints_after(played.hints_taken + 1))
-    if played.is_won() { won.push(@medals[index]) }
+    if played.is_won() and not played.is_watching { won.push(@medals[index]) }
     if not @medals.has(index) and next != medal_after(told) { cost = "Next hint: {next} at best" }
+    if not @medals.has(index) and medal_after(told) != "Bronze" { cost_to_watch = "Bronze at best" }
   }
 
-  expect award(tab) == won and hint_cost(tab) == cost
+  expect award(tab) == won and hint_cost(tab) == cost and showing_cost(tab) == cost_to_watch
 }
 
 type Detour = stay | level | link | free_play | reload | other_tab
