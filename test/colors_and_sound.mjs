@@ -1,9 +1,10 @@
 #!/usr/bin/env node
-// Checks what a page test can't observe: the colors that the style sheets give, and the notes that
-// start. It opens the built site in Chromium, and drives that by its DevTools protocol.
+// Checks what a page test can't observe: the colors that the style sheets give, the notes that
+// start, and a page that the browser keeps for Back. It opens the built site in Chromium, and drives
+// that by its DevTools protocol.
 import assert from "node:assert/strict";
 import { spawn } from "node:child_process";
-import { once } from "node:events";
+import { EventEmitter, once } from "node:events";
 import { mkdtemp, readFile, rm } from "node:fs/promises";
 import { createServer } from "node:http";
 import { tmpdir } from "node:os";
@@ -31,11 +32,15 @@ const exited = once(chromium, "exit");
 
 // Each message is JSON, and ends with a zero byte.
 const waiting = [];
+const events = new EventEmitter();
 let unread = "";
 chromium.stdio[4].setEncoding("utf8").on("data", chunk => {
   const messages = (unread + chunk).split("\0");
   unread = messages.pop();
-  for (const message of messages.map(text => JSON.parse(text))) waiting[message.id]?.(message);
+  for (const message of messages.map(text => JSON.parse(text))) {
+    if (message.method) events.emit(message.method);
+    else waiting[message.id](message);
+  }
 });
 
 async function send(method, params = {}, sessionId) {
@@ -65,6 +70,14 @@ async function openTab() {
         await sleep(100);
       }
     },
+    visit: path => send("Page.navigate", { url: `http://127.0.0.1:${server.address().port}${path}` }, sessionId),
+    async back() {
+      const { entries, currentIndex } = await send("Page.getNavigationHistory", {}, sessionId);
+      await send("Page.enable", {}, sessionId);
+      const arrived = once(events, "Page.frameNavigated", { signal: AbortSignal.timeout(120_000) });
+      await send("Page.navigateToHistoryEntry", { entryId: entries[currentIndex - 1].id }, sessionId);
+      await arrived;
+    },
     click: label => tab.run(label => document.querySelector(`[aria-label="${label}"]`).click(), label),
     async press(letters) {
       for (const key of letters) {
@@ -81,7 +94,7 @@ async function openTab() {
     }, selector, property),
   };
 
-  await send("Page.navigate", { url: `http://127.0.0.1:${server.address().port}/` }, sessionId);
+  await tab.visit("/");
   await tab.until(() => document.querySelector(".tabletop") !== null);
   return tab;
 }
@@ -155,11 +168,22 @@ async function notesStartOnlyWithSoundOn() {
   assert(swinging > 1 && won > 0, `with Sound on, the notes were ${swinging} and ${won}`);
 }
 
+async function backFindsTheShowingEnded() {
+  const tab = await openTab();
+  await tab.run(() => document.querySelector(".show-me button").click());
+  await tab.until(() => document.querySelector(".show-me button").textContent === "Done");
+  await tab.visit("/?puzzle=rings-344-579");
+  await tab.until(() => document.querySelector(".goal h2")?.textContent === "A friend's puzzle");
+  await tab.back();
+  await tab.until(() => document.querySelector(".tally")?.textContent === "19 of 59 match");
+}
+
 try {
   await scuffsTurnGold();
   await eachDirectionHasItsOwnColor();
   await eachMedalHasItsOwnColor();
   await notesStartOnlyWithSoundOn();
+  await backFindsTheShowingEnded();
 } finally {
   chromium.stdio[3].end();
   await exited;

@@ -280,6 +280,14 @@ pub fn start_showing() {
 
 pub fn end_showing() { @showing = none }
 
+// A browser may keep the page as it is while another address is open, and return to it on Back.
+task end_showing_on_leaving {
+  run while @is_showing
+
+  await Window.wait_for(["pagehide"])
+  end_showing()
+}
+
 pub fn skip_ahead() { advance(on_table().ticks_left) }
 
 fn advance(ticks: Size) {
