@@ -254,6 +254,8 @@ fn put_on_table(next: Source) {
 }
 
 pub fn take_hint() {
+  claim if old @showing is not none { @hints_taken == old @hints_taken }
+
   if not @has_hint { return }
 
   @hints_taken += 1
@@ -261,10 +263,14 @@ pub fn take_hint() {
 }
 
 pub fn line_up(slide: Slide) {
+  claim if old @showing is not none { @plan == old @plan }
+
   if @can_slide { @plan = slide }
 }
 
 pub fn launch() {
+  claim if old @showing is not none { identical(@game, old @game) }
+
   if not @can_slide { return }
 
   @game.slide(@plan)
@@ -272,6 +278,9 @@ pub fn launch() {
 }
 
 pub fn start_showing() {
+  // All that it saves is the medal's cost.
+  claim never uses Storage.set except [saved_medals.note_showing]
+
   if not @can_show { return }
 
   @showing = Showing(@puzzle else return)
@@ -291,6 +300,8 @@ task end_showing_on_leaving {
 pub fn skip_ahead() { advance(on_table().ticks_left) }
 
 fn advance(ticks: Size) {
+  claim if old @showing is not none { identical(@game, old @game) }
+
   if @phase == :resting { return }
 
   if edit @showing is some(it) {
@@ -305,10 +316,13 @@ fn advance(ticks: Size) {
 task judge_kept_try {
   restart on @source
 
-  if not @slides.is_empty() { judge() }
+  if @showing is none and not @slides.is_empty() { judge() }
 }
 
 fn judge() {
+  // Only this notes a score or a win, so watching can't.
+  proved require @showing is none
+
   earned = @score else return
 
   // A win stays on show, but its puzzle next opens bare.
@@ -325,6 +339,8 @@ pub fn start_over() { rewind(0) }
 
 // The first slide that's taken back is lined up again, ready to be adjusted.
 fn rewind(kept: Size) {
+  claim if old @showing is not none { identical(@game, old @game) and @plan == old @plan }
+
   if not @can_undo { return }
 
   @plan = @slides.get(kept) else return
