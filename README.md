@@ -145,8 +145,13 @@ These are proved, for calls that return. The files are in site/src.
 | The streak counts the whole run of days that were won on their own dates, back from today if today was, and otherwise from yesterday. | streak.stet |
 | The day that's offered next is the latest unwon one from 1 January 2027 to today, and there's none only if all are won. | streak.stet |
 | A written date can be played exactly when it's a real one from 1 January 2027 to today. It "isn't out yet" exactly when it's a real one from 2027 on that's after today. | days.stet |
+| A showing plays the recorded slides in order from how the table begins, each in full once the last has settled, and however many ticks pass at once, only one ends. At each tick it has the needles and magnet of a game in which they're made by hand. | showing.stet |
+| A showing comes to rest only after its last slide, with every needle as pictured. It never has a score or misses. | showing.stet |
+| During a showing, the step that notes a score or a win is never taken. Passing ticks, Slide, Undo and Start over leave the player's game as it is, aiming leaves the lined-up slide, and Hint adds no hint. | session.stet |
+| Noting a showing makes that puzzle's medal to come Bronze, and changes no medal that's won or other puzzle's hints. Watching is said to cost a medal exactly when there's none yet and the one to come is better than Bronze. | medals.stet |
 
-The proofs stop at those files. These are only tested:
+The proofs stop at those files. In session.stet they cover just that one row, and rest on Stet's
+experimental model of a page. These are only tested:
 
 - The physics: that needles swing smoothly after the magnet and form chains and whirls, that flips
   spread after it has left, and that studs bend the course. The proofs hold whatever the needles do.
@@ -156,9 +161,12 @@ The proofs stop at those files. These are only tested:
   a hash of all the days', and a hash of every bit that each of the 1,008 first slides leaves on each table.
 - That the days are fair, have the right table and number of slides, and don't repeat too soon. days.tests
   checks all 378, and tries all 1,008 single slides against each.
-- That every hint is noted, that medals are saved and reach other tabs, and that old tries' hints count.
+- That every hint and showing is noted, that medals are saved and reach other tabs, and that old tries' hints count.
   The two tabs' walks check medals too. A browser has no lock on its storage, so a win can't take account
   of what another tab did in the last few milliseconds.
+- That starting and ending a showing leave the player's try, best score and kept link alone, that the
+  table draws the showing, and when it ends. goal.tests has the cases, and the two tabs' walks watch too.
+  test/colors_and_sound.mjs checks that it has ended when Back returns to a page that the browser kept.
 - Finding the local date, what moves on at midnight, the calendar, and a day's address. Catching up
   after a device has slept or changed its zone was only tried by hand.
 - What the claims share with the code: the eight directions' vectors, the measures of "closer" and of
@@ -178,7 +186,7 @@ The proofs stop at those files. These are only tested:
   the page, and have to show what a model of games played by hand does.
 - Back and Forward, a link's text, which scuffs light up, the gestures, the keys, the hints and the
   advice's words.
-- That it fits those three phones with every advice, hint and medal, and that a double click or tap
+- That it fits those three phones with every advice, hint and medal and while showing, and that a double click or tap
   doesn't fall through a dialog. These run in Chromium, and no real phone has been tried.
 - What's drawn. Tests read back the needles, at rest and swinging, and the chains, misses, scuffs, magnet
   and wake. They read the SVG and not its pixels, so most of the styling is unchecked.
@@ -188,12 +196,14 @@ The proofs stop at those files. These are only tested:
   sound.
 
 How soon a day opens was measured by hand: 0.1 seconds for one of three slides, or 0.4 with the processor
-slowed four times. Loading the page at a day, that slowly and with ten years of medals, took 0.8.
+slowed four times. Loading the page at a day, that slowly and with ten years of medals, took 0.8. A showing
+of three slides ran at 59 frames a second, as a player's own slide does, and paused for at most 0.05
+seconds between slides.
 
 ## The code
 
 The rules have no vars or views. Read them in the order vector, compass, slide, needles, board, puzzle
-and game, and then tries, days, medals and streak. session.stet holds the page's state, today.stet
+and game, and then showing, tries, days, medals and streak. session.stet holds the page's state, today.stet
 follows the clock, saved_tries.stet and saved_medals.stet use the browser's storage, and app.stet puts
 the views together.
 
