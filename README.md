@@ -119,40 +119,45 @@ A try is a puzzle's slides and the hints taken.
 
 ## The rules that it keeps
 
-These are proved, for calls that return. The files are in site/src.
+These are proved, though the proofs don't rule out a crash or a hang. The files are in site/src. Time is
+counted in ticks, 60 to a second, and a showing is what Show me plays.
 
 | Rule | Where |
 |-|-|
 | Every picture, even from a link or for a day, is what one to three recorded slides leave on that table, and differs from how the table begins. | puzzle.stet |
 | Repeating the recorded slides gives a perfect score. | game.stet |
-| A game has at most three slides. One is accepted exactly when the last has settled and fewer than three are used. | game.stet |
-| After a slide there's no score until the magnet's whole course and 300 more ticks have passed. | game.stet |
-| A slide plays out from where the needles rested. At each tick the game gives that tick's needles and magnet, and the magnet is gone for just the last 300. | game.stet, needles.stet |
+| A game has at most three slides, and accepts another exactly when the last has settled and fewer than three are used. (The page also refuses one after a win or during a showing.) | game.stet |
+| After a slide, there's no score until the magnet has run its course and five more seconds have passed. | game.stet |
+| A slide plays out tick by tick from where the needles rested, and the magnet is gone for just the last five seconds. | game.stet, needles.stet |
 | Where the needles come to rest depends on the slides alone, and not on the frame rate, skipping ahead or undoing. | game.stet |
-| A needle is read as exactly one of eight directions, and no other is closer. A tie goes to the first, clockwise from north. Each direction reads as itself. | compass.stet |
+| A needle is read as the closest of eight directions, and a tie goes to the first, clockwise from north. One that points exactly in a direction reads as that direction. | compass.stet |
 | The score is the number of needles that read as pictured, and is perfect exactly when they all do. | compass.stet, game.stet |
-| The misses are the other needles, each listed once, and nothing else. There are none during a slide or in free play. | game.stet |
-| The magnet never overlaps a stud, and is off the glass within 420 ticks. | slide.stet |
-| Noting a score keeps it or the old best, whichever is a win or else has more matches, and adds or changes no other level's or day's. A win, and only a win, makes a level solved, and it stays so. | progress.stet |
-| A game that's begun from a try's slides has just the needles and score of one in which they were made by hand, and at most three slides. | tries.stet, game.stet |
-| A puzzle takes up the saved try that it's handed if that was made on the same table for the same recording. Otherwise it gets no slides or hints. | tries.stet |
+| The needles to be ringed are just those that don't match, once each. There are none during a slide or in free play. | game.stet |
+| The magnet never overlaps a stud, and is off the glass within seven seconds. | slide.stet |
+| A puzzle's best score is its win, or else the score with the most matches. Recording a score changes no other puzzle's. Only a win makes a puzzle solved, and it stays so. | progress.stet |
+| A game that's resumed from a try has just the needles and score of one in which those slides were made by hand. | tries.stet, game.stet |
+| A saved try is resumed exactly when it was made for the same table and recorded slides. Otherwise the puzzle gets no slides or hints from it. | tries.stet |
 | Each slide has a fixed number in a link, which reads back as that slide. | code.stet |
 | A slide wipes off one track of scuffs if one is left that has its gate, aim and pace, and no other. | scuffs.stet |
-| A player is on course exactly while their slides begin the recording. Otherwise the slide that's named is the first that differs. Its spin or order is blamed exactly when a recorded slide that's still to come has its gate, aim and pace. | coaching.stet |
-| A first win earns Gold exactly when no hint has been noted for that puzzle, Bronze exactly when the noted hints give a whole slide, and otherwise Silver. Noting hints never lowers their count, or changes another puzzle's. | medals.stet, hints.stet |
+| You're on course exactly while your slides are the first of the recorded ones, in order. Otherwise the advice blames the first that differs. It blames the spin or order exactly when a recorded slide that's still to come has that gate, aim and pace. | coaching.stet |
+| A first win earns Gold if no hint is on record for that puzzle, Bronze if those on record give a whole slide, and otherwise Silver. Recording hints never lowers their count, or changes another puzzle's. | medals.stet, hints.stet |
+| Recording a showing makes that puzzle's first win Bronze. It changes no medal that's already won, and no other puzzle's hints. | medals.stet |
 | Once a tab has a puzzle's medal, no hint or later win changes it or its date, whether that win is its own or another tab's. | medals.stet |
-| The next hint is said to cost a medal exactly when there's none yet and it would lower the one to come. The medal that's named is the lower one. | medals.stet |
-| The streak counts the whole run of days that were won on their own dates, back from today if today was, and otherwise from yesterday. | streak.stet |
-| The day that's offered next is the latest unwon one from 1 January 2027 to today, and there's none only if all are won. | streak.stet |
-| A written date can be played exactly when it's a real one from 1 January 2027 to today. It "isn't out yet" exactly when it's a real one from 2027 on that's after today. | days.stet |
-| A showing plays the recorded slides in order from how the table begins, each in full once the last has settled, and however many ticks pass at once, only one ends. At each tick it has the needles and magnet of a game in which they're made by hand. | showing.stet |
-| A showing comes to rest only after its last slide, with every needle as pictured. It never has a score or misses. | showing.stet |
-| During a showing, the step that notes a score or a win is never taken. Passing ticks, Slide, Undo and Start over leave the player's game as it is, aiming leaves the lined-up slide, and Hint adds no hint. | session.stet |
-| Noting a showing makes that puzzle's medal to come Bronze, and changes no medal that's won or other puzzle's hints. Watching is said to cost a medal exactly when there's none yet and the one to come is better than Bronze. | medals.stet |
+| Before the first win, the next hint or Show me is said to cost a medal exactly when it would lower the one you'd earn, and the lower medal is named. After it, neither is. | medals.stet |
+| The streak is the whole unbroken run of days that count, back from today if today counts, and otherwise from yesterday. | streak.stet |
+| The day that's offered next is the latest unwon one from the first day to today, and there's none only if all are won. | streak.stet |
+| A date in the address can be played exactly when it's a real one from the first day to today. It "isn't out yet" exactly when it's a real one after today, and not before the first day. | days.stet |
+| A showing plays the recorded slides in order from how the table begins, each once the last has settled, and skipping ahead ends only one. At each tick it has the needles and magnet of those slides made by hand. | showing.stet |
+| A showing comes to rest only after its last slide, with every needle as pictured. It never has a score, or needles to be ringed. | showing.stet |
+| During a showing, the page's scoring step never runs. Its steps for passing time, sliding and taking slides back leave your game as it is, aiming leaves your lined-up slide, and taking a hint adds none. | session.stet |
 
-The proofs stop at those files. In session.stet they cover just that one row, and rest on Stet's
+The proofs stop at those files. In session.stet they cover just that last row, and rest on Stet's
 experimental model of a page. These are only tested:
 
+- That watching never wins, sets a best score or changes your slides. The proof covers the steps in that last
+  row, but not that the buttons and keys use only those steps.
+- Which days count toward the streak (those first won on their own dates), which count as won, and that the
+  first day is 1 January 2027. The claims take all three from the code.
 - The physics: that needles swing smoothly after the magnet and form chains and whirls, that flips
   spread after it has left, and that studs bend the course. The proofs hold whatever the needles do.
 - That the magnet gets anywhere, since its claims only limit a course. A test follows all 3,024 courses
@@ -161,7 +166,7 @@ experimental model of a page. These are only tested:
   a hash of all the days', and a hash of every bit that each of the 1,008 first slides leaves on each table.
 - That the days are fair, have the right table and number of slides, and don't repeat too soon. days.tests
   checks all 378, and tries all 1,008 single slides against each.
-- That every hint and showing is noted, that medals are saved and reach other tabs, and that old tries' hints count.
+- That every hint and showing is recorded, that medals are saved and reach other tabs, and that old tries' hints count.
   The two tabs' walks check medals too. A browser has no lock on its storage, so a win can't take account
   of what another tab did in the last few milliseconds.
 - That starting and ending a showing leave the player's try, best score and kept link alone, that the
@@ -180,7 +185,7 @@ experimental model of a page. These are only tested:
 - That in those twelve, the needles have really stopped, no recorded slide can be left out, and the
   scuffs fit just one gate, aim and pace. A link's four scuffs for each slide fit just one gate and aim,
   and the page says if the pace is wrong. It may have a slide to spare, or needles that haven't stopped.
-- That the page notes a score under the right level, and none for a link or free play, and that it's
+- That the page records a score under the right level, and none for a link or free play, and that it's
   saved, with other tabs open too. That each table keeps its pattern, and that tabs share it.
 - Saving and finding tries, and all else under "What's kept of a try". Two tabs take drawn walks through
   the page, and have to show what a model of games played by hand does.
@@ -188,7 +193,7 @@ experimental model of a page. These are only tested:
   advice's words.
 - That it fits those three phones with every advice, hint and medal and while showing, and that a double click or tap
   doesn't fall through a dialog. These run in Chromium, and no real phone has been tried.
-- What's drawn. Tests read back the needles, at rest and swinging, and the chains, misses, scuffs, magnet
+- What's drawn. Tests read back the needles, at rest and swinging, and the chains, rings, scuffs, magnet
   and wake. They read the SVG and not its pixels, so most of the styling is unchecked.
 - That scuffs are white and turn gold, that the eight directions and three medals have their colors, and
   that notes start with Sound on and none with it off. A page test can't observe these, so
