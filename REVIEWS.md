@@ -45,3 +45,42 @@ these parts are only tested.
 
 - A late win counts toward the streak, a day counts as won if it has a hint, and the days begin on 2 January.
 - Done and Skip ahead award a medal during a showing, and Start over clears the player's slides during one.
+
+## 8 January 2027, second review, at c3ffaf6
+
+**Two bugs found.** Both are in the released site, and neither loses data or gives a wrong score. They were
+seen with Chromium's emulation of a touch screen and of high contrast, and not on real devices.
+
+1. **Zooming in on the table can trap a player on a phone.**
+   - Input: at 390x664 with touch, make the first slide that's lined up on First Pass. While it plays out,
+     pinch in on the middle of the table until the glass fills the screen (seen at 5 times). Let it settle,
+     and try to zoom out or scroll.
+   - Right answer: the player can get back to the controls. The page let them zoom in, and they need Slide
+     and Undo to go on.
+   - What it did: a pinch, and swipes from the edges and corners, didn't move the view at all. The swipes
+     only changed the aim. No gate or button was in view, so no touch on the page led out. A reload did. At
+     2 times, a swipe from beside the table still scrolls.
+2. **In a light high-contrast theme, the chosen Pace and Spin can't be read.**
+   - Input: open the page with `forced-colors: active` and `prefers-color-scheme: light`.
+   - Right answer: all four choices can be read, and it's plain which two are chosen, since the wrong pace
+     or spin loses the puzzle.
+   - What it did: Gentle and Clockwise, which are chosen, are blank cream bars. Brisk and Counterclockwise
+     are black and outlined, so they look like the chosen ones. Press one, and it goes blank in turn. A dark
+     high-contrast theme shows all four, but in both themes Today has no mark, though README.md says that
+     it's marked until it's won.
+
+Also tried in Chromium, where the first review didn't look, with nothing wrong:
+
+- Winning each day on its own date, from 1 January 2027 to 15 January 2028, in one tab. Each had the right
+  scuffs, picture, medal and streak, no picture came twice in the first 378, and memory stayed near 5 MB.
+- Today on either side of changes of the clocks at midnight (Santiago and Havana), at UTC+14 and UTC-11, and
+  on 29 February.
+- 48 links copied from Free play on all six tables, and won in a browser with other storage. They included
+  one slide three times, the widest aims, and a tracking parameter on the end.
+- Free play in two tabs, with one frozen or slowed six times.
+- Picking gates and aims by pointer on a scrolled page, at 13 more sizes from 280 to 3840 pixels wide.
+  Letting go off the table, a second mouse button, a long press, and turning the phone during a drag.
+- Held keys, Caps Lock, Ctrl, Alt and Meta, keys after the focus is lost or behind a dialog, S while dragging
+  a slider, and a win behind a dialog.
+
+There's nothing new for the owner to decide. The six cases above are still open.
