@@ -1,5 +1,8 @@
-import test_tabs { BrowserTab, css, open_tab, wait }
-import ./player { gate_and_aim, hints, pace_and_spin, slides_made }
+import test_tabs { BrowserTab, css, open_blank_tab, open_tab, wait }
+import ./player {
+  award, gate_and_aim, hint_cost, hints, notice, pace_and_spin, slides_made, solve_first_puzzle,
+  tally,
+}
 
 with test_tabs
 
@@ -89,4 +92,53 @@ test "a double click on a day that lies over the table opens it, and doesn't aim
   expect tab.bounding_box("22 February 2027").overlaps(tab.bounding_box(css(".tabletop")))
   tab.double_click("22 February 2027")
   expect tab.address() == "/?day=2027-02-22" and gate_and_aim(tab) == ["6 o'clock", "straight"]
+}
+
+data Device { tab: BrowserTab, is_phone: Bool }
+
+fn open_device(is_phone: Bool, browser: Str = "tab") -> Device {
+  tab = open_blank_tab(browser: browser)
+  if is_phone {
+    tab.add_touch_screen()
+    tab.resize(390, 664)
+  }
+
+  tab.visit("/")
+  tab.set_frame_rate(4)
+  Device { tab, is_phone }
+}
+
+// Presses a control, and then the same spot after each pause, whatever has come to be there.
+fn Device.press(self, target: Str, again_after: [Duration] = []) {
+  (x, y) = point_on(@tab, target)
+  for pause in [0ms] + again_after {
+    wait(pause)
+    if @is_phone { tap_at(@tab, x, y) } else { click_at(@tab, x, y) }
+  }
+}
+
+test "a double click or tap on Hint takes one hint, and two that are a second apart take two" {
+  set_time_limit(120s)
+  device = open_device(each(false, true))
+  tab = device.tab
+  (pause, hint, cost, medal) = each(
+    (150ms, "Hint: start from 7 o'clock", "Next hint: Bronze at best", "Silver"),
+    (1s, "Hint: 7 o'clock, 15° left, gentle, clockwise", "", "Bronze"),
+  )
+
+  device.press("Hint", again_after: [pause])
+  expect hints(tab) == [hint] and hint_cost(tab) == cost
+  solve_first_puzzle(tab)
+  expect award(tab) == [medal]
+}
+
+test "a double click or tap on Show me starts a showing, and one on Done ends it" {
+  set_time_limit(120s)
+  device = open_device(each(false, true))
+  tab = device.tab
+  device.press("Show me", again_after: [150ms])
+  expect notice(tab) == "Showing 1 of 1: 7 o'clock, 15° left, gentle, clockwise"
+  wait(1s)
+  device.press("Done", again_after: [150ms])
+  expect tally(tab) == "19 of 59 match" and tab.texts(css(".show-me button")) == ["Show me"]
 }
