@@ -1,7 +1,8 @@
 import test_tabs { BrowserTab, css, open_blank_tab, open_tab, wait }
+import ./medals { Medal, medal_for }
 import ./player {
-  award, gate_and_aim, hint_cost, hints, notice, pace_and_spin, slides_made, solve_first_puzzle,
-  tally,
+  award, gate_and_aim, hint_cost, hints, notice, pace_and_spin, showing_cost, slides_made,
+  solve_first_puzzle, tally,
 }
 
 with test_tabs
@@ -96,8 +97,8 @@ test "a double click on a day that lies over the table opens it, and doesn't aim
 
 data Device { tab: BrowserTab, is_phone: Bool }
 
-fn open_device(is_phone: Bool, browser: Str = "tab") -> Device {
-  tab = open_blank_tab(browser: browser)
+fn open_device(is_phone: Bool) -> Device {
+  tab = open_blank_tab()
   if is_phone {
     tab.add_touch_screen()
     tab.resize(390, 664)
@@ -111,6 +112,10 @@ fn open_device(is_phone: Bool, browser: Str = "tab") -> Device {
 // Presses a control, and then the same spot after each pause, whatever has come to be there.
 fn Device.press(self, target: Str, again_after: [Duration] = []) {
   (x, y) = point_on(@tab, target)
+  @press_at(x, y, again_after)
+}
+
+fn Device.press_at(self, x: F64, y: F64, again_after: [Duration]) {
   for pause in [0ms] + again_after {
     wait(pause)
     if @is_phone { tap_at(@tab, x, y) } else { click_at(@tab, x, y) }
@@ -141,4 +146,35 @@ test "a double click or tap on Show me starts a showing, and one on Done ends it
   wait(1s)
   device.press("Done", again_after: [150ms])
   expect tally(tab) == "19 of 59 match" and tab.texts(css(".show-me button")) == ["Show me"]
+}
+
+// This goes by the most hints that are on record, for the one puzzle that has been played.
+fn medal_to_come(tab: BrowserTab, slide_count: Size) -> Medal {
+  counts = tab.stored_keys(:local).filter_map(key => key.cut_text("/hints/").1?.to_int())
+  medal_for(slide_count, counts.max() else 0)
+}
+
+test "whichever button is pressed twice, the medal is what its note said, or else what it was" {
+  set_time_limit(5m)
+  device = open_device(each(false, true))
+  tab = device.tab
+
+  // In each of these, one hint too many would lower the medal.
+  (address, slide_count, hint_count, keys) =
+    each(("/", 1, 0, ""), ("/", 1, 0, "s"), ("/?day=2027-01-01", 2, 1, "sf"))
+
+  for i in 0..Int.max_value() {
+    for key in tab.stored_keys(:local) { tab.store(:local, key, none) }
+    tab.visit(address)
+    for _ in 0..hint_count { tab.press_in("Hint", "enter") }
+    for key in keys.chars { tab.press("{key}") }
+
+    box = tab.bounding_boxes(css("button:enabled")).get(i) else break
+    notes = [("Hint", hint_cost(tab)), ("Show me", showing_cost(tab))]
+    note = notes.first_where(it => tab.bounding_box(it.0) == box)?.1 else ""
+    promised = Medal.all.first_where(medal => note.contains(medal.label))
+      else medal_to_come(tab, slide_count)
+    device.press_at(box.x + box.width / 2.0, box.y + box.height / 2.0, [150ms])
+    expect (note, medal_to_come(tab, slide_count)) == (note, promised)
+  }
 }
