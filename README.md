@@ -37,7 +37,8 @@ step for Back. Forward from the link opens the day that you were on, if any, or 
 address does.
 
 A double click or tap that closes a dialog does just what a single one does. For half a second, another
-press on that spot is ignored.
+press on that spot is ignored. The same goes for Hint, Show me and Done: each ignores a click or tap for
+half a second after one that counted. Presses by key always count.
 
 On a phone of 390x664, 390x800 or 844x390, a puzzle shows these together without scrolling: the whole
 table, at least 300 pixels across, the picture, the tally, the advice with its button, Pace, Spin, Slide
@@ -192,7 +193,7 @@ experimental model of a page. These are only tested:
 - Back and Forward, a link's text, which scuffs light up, the gestures, the keys, the hints and the
   advice's words.
 - That it fits those three phones with every advice, hint and medal and while showing, and that a double click or tap
-  doesn't fall through a dialog. These run in Chromium, and no real phone has been tried.
+  doesn't fall through a dialog, or cost more on any button than its note said. These run in Chromium, and no real phone has been tried.
 - What's drawn. Tests read back the needles, at rest and swinging, and the chains, rings, scuffs, magnet
   and wake. They read the SVG and not its pixels, so most of the styling is unchecked.
 - That scuffs are white and turn gold, that the eight directions and three medals have their colors, and

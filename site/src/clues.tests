@@ -1,5 +1,7 @@
 import test_tabs { css, open_tab }
-import ./player { gate_and_aim, line_up, notice, pick_level, play_out, points_drawn, tally }
+import ./player {
+  click_slowly, gate_and_aim, line_up, notice, pick_level, play_out, points_drawn, tally,
+}
 
 with test_tabs
 
@@ -57,11 +59,11 @@ test "hints give the gates and then the slides, and belong to their own puzzle" 
 
   pick_level(tab, "8. Two Comets")
   expect tab.count(css(".hint")) == 0
-  for _ in 0..3 { tab.click("Hint") }
+  for _ in 0..3 { click_slowly(tab, "Hint") }
   expect tab.texts(css(".hint"))
     == ["Hint: 3 o'clock, 15° left, gentle, counterclockwise", "Hint: start from 9 o'clock"]
 
-  tab.click("Hint")
+  click_slowly(tab, "Hint")
   play_out(tab)
   tab.click("Start over")
   expect tab.texts(css(".hint"))[1] == "Hint: 9 o'clock, 20° right, gentle, clockwise"

@@ -16,7 +16,7 @@ input { width: 100%; height: 1.75rem; min-height: 0 }
 .segmented [aria-pressed="true"] { background: rgb(217 181 108 / 0.22); color: var(--ivory) }
 
 .actions { display: flex; flex-wrap: wrap; gap: 0.125rem 0.5rem }
-.actions button { min-height: 2.6rem }
+.actions :global(button) { min-height: 2.6rem }
 .actions .primary { flex: 1 }
 
 .notes { display: flex; gap: 0.5rem; width: 100%; font-size: 0.75rem; line-height: 1rem }
@@ -32,7 +32,7 @@ input { width: 100%; height: 1.75rem; min-height: 0 }
   .name { font-size: 0.75rem; line-height: 1rem }
   .segmented { grid-column: auto }
   .segmented button { flex-basis: auto; padding-inline: 0.25rem; font-size: 0.85rem }
-  .actions button { padding-inline: 0.75rem }
+  .actions :global(button) { padding-inline: 0.75rem }
 
   /* The list of slides, which has all the hints, is below the screen. */
   .newest-hint { display: block }

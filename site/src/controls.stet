@@ -1,5 +1,6 @@
 // The settings of the next slide, and the buttons that make it or take it back.
 import icons { Icon }
+import ./double_press { SinglePressButton }
 import ./session
 import ./slide { Pace, Slide, Spin, max_aim }
 import ./wording { aim_text, gate_text, newest_hint_text }
@@ -13,13 +14,13 @@ pub view Controls() {
     <button disabled={not session.can_undo} on.click={session.undo()}>"Undo"</button>
     <button disabled={not session.can_undo} on.click={session.start_over()}>"Start over"</button>
     if session.puzzle is not none {
-      <button
+      <SinglePressButton
         aria-describedby="hint-cost"
         disabled={not session.has_hint}
-        on.click={session.take_hint()}
+        on.press={session.take_hint()}
       >
         "Hint"
-      </button>
+      </SinglePressButton>
       <HintNotes/>
     }
   </div>

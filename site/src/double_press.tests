@@ -178,3 +178,34 @@ test "whichever button is pressed twice, the medal is what its note said, or els
     expect (note, medal_to_come(tab, slide_count)) == (note, promised)
   }
 }
+
+test "a click or tap counts once it's half a second since the last that did, and a key always does" {
+  set_time_limit(120s)
+  device = open_device(each(false, true))
+  tab = device.tab
+  tab.visit("/?day=2027-02-27")
+  device.press("Hint", again_after: [450ms])
+  expect hints(tab).size == 1
+  wait(100ms)
+  device.press("Hint")
+  expect hints(tab).size == 2
+  tab.press("enter")
+  expect hints(tab).size == 3
+
+  // Neither a key nor a press on another button is a first half.
+  tab.press_in("Show me", "space")
+  tab.press("enter")
+  device.press("Show me")
+  expect tab.is_visible("Done")
+}
+
+test "a double click or tap on Done leaves the focus on Next puzzle, as a single one does" {
+  set_time_limit(120s)
+  device = open_device(each(false, true))
+  tab = device.tab
+  for key in "eaaasf".chars { tab.press("{key}") }
+  device.press("Show me")
+  wait(1s)
+  device.press("Done", again_after: [150ms])
+  expect tab.is_focused("Next puzzle")
+}

@@ -29,7 +29,7 @@ label { margin-top: 0.75rem }
 /* The sizes are fixed, so that the button stays put as its name, its note and the tally change. */
 .making { display: grid; grid-template-columns: repeat(auto-fit, minmax(6rem, 1fr)); align-items: end; gap: 0.4rem }
 .show-me { display: grid; width: 5.25rem }
-.show-me button { padding-inline: 0 }
+.show-me :global(button) { padding-inline: 0 }
 .show-me small { height: 1rem; color: var(--muted-foreground); font-size: 0.75rem; line-height: 1rem; text-align: center; white-space: nowrap }
 
 @media (width < 52rem), (width < 62rem) and (height < 30rem) {

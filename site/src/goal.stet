@@ -1,6 +1,7 @@
 // The picture to match, and how near the table is to it. In free play, it's the picture being made.
 import ./board { Layout }
 import ./catalog { levels }
+import ./double_press { SinglePressButton }
 import ./field { Picture }
 import ./puzzle { Puzzle }
 import ./session
@@ -43,15 +44,15 @@ view Challenge(puzzle: Puzzle) {
 // It's one button under both names, so that it keeps the focus.
 view ShowMe() {
   <div class="show-me">
-    <button
+    <SinglePressButton
       class="small"
       class.primary={session.is_showing}
       aria-describedby="showing-cost"
       disabled={not session.can_show}
-      on.click={if session.is_showing { session.end_showing() } else { session.start_showing() }}
+      on.press={if session.is_showing { session.end_showing() } else { session.start_showing() }}
     >
       if session.is_showing { "Done" } else { "Show me" }
-    </button>
+    </SinglePressButton>
     <small id="showing-cost">
       if session.medal_after_showing is some(medal) { "{medal.label} at best" }
     </small>

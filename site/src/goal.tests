@@ -4,8 +4,8 @@ import ./board { Board }
 import ./compass { reading }
 import ./needles { swing }
 import ./player {
-  award, gate_and_aim, hints, line_up, needles_drawn, notice, pace_and_spin, pick_level, play_out,
-  points_drawn, slides_made, solve_first_puzzle, standings, tally, title,
+  award, click_slowly, gate_and_aim, hints, line_up, needles_drawn, notice, pace_and_spin,
+  pick_level, play_out, points_drawn, slides_made, solve_first_puzzle, standings, tally, title,
 }
 import ./slide { Slide }
 
@@ -46,7 +46,7 @@ test "after a win, Show me makes the picture again from the beginning, and Done 
   expect notice(tab) == the_end and is_as_pictured(tab, board) and tally(tab) == "– of 59 match"
   expect not tab.is_visible("Next puzzle") and not tab.is_visible("Skip ahead")
 
-  tab.click("Done")
+  click_slowly(tab, "Done")
   expect tally(tab) == "59 of 59 match" and tab.is_visible("Next puzzle") and award(tab) == ["Gold"]
 }
 
@@ -133,7 +133,7 @@ test "nothing that the player does disturbs a showing, and Done or a reload puts
   expect pace_and_spin(tab) == ["Brisk", "Clockwise"]
   for is_reloaded in [false, true] {
     if is_reloaded {
-      tab.click("Show me")
+      click_slowly(tab, "Show me")
       tab.reload()
     }
 
@@ -150,7 +150,7 @@ test "at the end of a showing, the keys still do nothing" {
   for key in ["f", "f", "e", "z", "s"] { tab.press(key) }
   expect notice(tab) == the_end
   for control in ["Gate", "Slide", "Undo", "Start over", "Hint"] { expect tab.is_disabled(control) }
-  tab.click("Done")
+  click_slowly(tab, "Done")
   expect slides_made(tab).size == 1 and gate_and_aim(tab) == ["6 o'clock", "straight"]
 }
 
@@ -158,7 +158,7 @@ test "watching a day to the end doesn't win it, or change its best score" {
   set_time_limit(120s)
   tab = open_tab("/")
   tab.set_frame_rate(4)
-  for label in ["Today", "Hint", "Hint"] { tab.click(label) }
+  for label in ["Today", "Hint", "Hint"] { click_slowly(tab, label) }
   play_out(tab)
   tab.click("Show me")
   expect becomes_true(20s, () => notice(tab) == the_end)
@@ -206,7 +206,7 @@ test "another tab doesn't start showing, and what it does meanwhile is kept" {
   expect tally(other) == "19 of 59 match" and other.is_enabled("Show me")
   play_out(other)
   tab.click("Skip ahead")
-  tab.click("Done")
+  click_slowly(tab, "Done")
   expect slides_made(tab).is_empty() and standings(tab)[0] == "Best: 20 of 59"
   tab.reload()
   expect slides_made(tab).size == 1

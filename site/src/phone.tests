@@ -24,6 +24,12 @@ fn Phone.press(self, letters: Str) {
   for letter in letters.chars { @tab.press("{letter}") }
 }
 
+// Hint, Show me and Done would take a quicker tap for the second half of a double one.
+fn Phone.tap_slowly(self, label: Str) {
+  wait(600ms)
+  @tab.tap(label)
+}
+
 fn keys_between(plan: Slide, next: Slide) -> Text {
   "e".repeat((next.gate - plan.gate + 12) % 12)
     + (if next.aim < plan.aim { "a" } else { "d" }).repeat((next.aim - plan.aim).abs())
@@ -143,7 +149,7 @@ test "on a phone, a day stays in view with each hint as it's taken, and then its
       "{slide_text(first)} (slide 1)",
       "{slide_text(second)} (slide 2)",
     ] {
-      tab.tap("Hint")
+      phone.tap_slowly("Hint")
       expect tab.texts(css(".newest-hint")) == ["Hint: {hint}"]
       phone.expect_all_in_view()
     }
@@ -168,7 +174,7 @@ test "the longest hint fits a phone, under the longest advice" {
 
   // This is 12 o'clock, 50° right, gentle, counterclockwise.
   phone = open_phone("/?puzzle=rings-1005-344", each(phones), true)
-  for _ in 0..3 { phone.tab.tap("Hint") }
+  for _ in 0..3 { phone.tap_slowly("Hint") }
   expect phone.tab.texts(css(".newest-hint"))
     == ["Hint: 12 o'clock, 50° right, gentle, counterclockwise (slide 1)"]
   phone.expect_all_in_view()
@@ -179,7 +185,7 @@ test "on a phone, Show me and Done are in view with all the rest, and the table 
   phone = open_phone("/?day=2027-02-27", each(phones), true)
   tab = phone.tab
   button = tab.bounding_box("Show me")
-  for _ in 0..6 { tab.tap("Hint") }
+  for _ in 0..6 { phone.tap_slowly("Hint") }
   phone.expect_all_in_view()
 
   var plan = Slide { gate: 6 }
@@ -196,7 +202,7 @@ test "on a phone, Show me and Done are in view with all the rest, and the table 
     ("Skip ahead", "That's how it was made."),
     ("Done", "Every needle matches"),
   ] {
-    tab.tap(label)
+    phone.tap_slowly(label)
     expect notice(tab).starts_with(advice) and not tab.overflows_horizontally(css(".message"))
     expect tab.bounding_box(css(".show-me button")) == button
     phone.expect_all_in_view()

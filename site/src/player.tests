@@ -1,6 +1,6 @@
 // What the page tests have in common.
 import clock { FakeClock }
-import test_tabs { BrowserTab, css }
+import test_tabs { BrowserTab, css, wait }
 import time { Date }
 import ./board { Board }
 import ./days
@@ -19,6 +19,12 @@ pub fn line_up(
   tab.type("Aim", "{aim}")
   tab.click(pace)
   tab.click(spin)
+}
+
+// Hint, Show me and Done would take a quicker click for the second half of a double one.
+pub fn click_slowly(tab: BrowserTab, label: Str) {
+  wait(600ms)
+  tab.click(label)
 }
 
 // Makes the slide that's lined up, and skips to its end.

@@ -1,7 +1,7 @@
 import test_tabs { BrowserTab, css, open_blank_tab, open_tab }
 import ./player {
-  award, hint_cost, hints, pick_level, play, play_out, showing_cost, solve_day, solve_first_puzzle,
-  standings, tally,
+  award, click_slowly, hint_cost, hints, pick_level, play, play_out, showing_cost, solve_day,
+  solve_first_puzzle, standings, tally,
 }
 import ./slide { Slide }
 
@@ -10,7 +10,7 @@ with test_tabs
 const millrace = [Slide { gate: 6, aim: 3 }]
 
 fn take_hints(tab: BrowserTab, count: Int) {
-  for _ in 0..count { tab.click("Hint") }
+  for _ in 0..count { click_slowly(tab, "Hint") }
 }
 
 test "hints decide a medal, and winning again doesn't change it" {
@@ -58,7 +58,7 @@ test "a note by Hint says when the next would lower the medal, and a link has no
   tab = open_tab("/?day=2027-01-01")
   for medal in ["Silver", "", "Bronze", ""] {
     expect hint_cost(tab) == if medal == "" { "" } else { "Next hint: {medal} at best" }
-    tab.click("Hint")
+    click_slowly(tab, "Hint")
   }
 
   expect hint_cost(tab) == ""
@@ -177,12 +177,12 @@ test "watching costs nothing on a link, on another puzzle, or after the first wi
   expect showing_cost(tab) == ""
   tab.click("Show me")
   pick_level(tab, "2. Millrace")
-  tab.click("Show me")
+  click_slowly(tab, "Show me")
   pick_level(tab, "1. First Pass")
   expect showing_cost(tab) == "Bronze at best"
   solve_first_puzzle(tab)
   expect showing_cost(tab) == ""
-  for label in ["Show me", "Done", "Undo"] { tab.click(label) }
+  for label in ["Show me", "Done", "Undo"] { click_slowly(tab, label) }
   play_out(tab)
   tab.reload()
   expect standings(tab)[..2] == ["Gold", "Not tried"]
@@ -194,7 +194,7 @@ test "with storage full, a showing still counts, and is saved at the first chang
   tab.set_storage_full(true)
   tab.click("Show me")
   expect tab.has_text(css(".toast"), "This browser won't save your hints")
-  tab.click("Done")
+  click_slowly(tab, "Done")
   if each(false, true) {
     tab.set_storage_full(false)
     play_out(tab)

@@ -1,6 +1,8 @@
 import test_tabs { BrowserTab, css, open_blank_tab, open_tab, wait }
 import ./catalog
-import ./player { award, clock_on, date_of, heading, line_up, play, solve_day, tally, title }
+import ./player {
+  award, click_slowly, clock_on, date_of, heading, line_up, play, solve_day, tally, title,
+}
 
 // Each win is a day, and the date on which it was scored.
 fn ledger_of(wins: [(Str, Str)]) -> Ledger {
@@ -62,7 +64,7 @@ test "winning today starts a streak and clears the mark, and winning yesterday a
   tab.click("Next puzzle")
   expect heading(tab) == "Daily, on Basket / 28 February 2027 / Made in 3 slides"
   expect matches(tab, 54) <= 36
-  for _ in 0..3 { tab.click("Hint") }
+  for _ in 0..3 { click_slowly(tab, "Hint") }
   solve_day(tab)
   expect award(tab) == ["Silver", "Streak: 1 day"]
   tab.click("Next puzzle")

@@ -2,8 +2,8 @@ import test_tabs { BrowserTab, css, open_blank_tab, open_tab, wait }
 import ./compass { reading }
 import ./days
 import ./player {
-  clock_on, date_of, heading, hints, line_up, needles_drawn, pick_level, play_out, slides_made,
-  solve_day, tally, title,
+  click_slowly, clock_on, date_of, heading, hints, line_up, needles_drawn, pick_level, play_out,
+  slides_made, solve_day, tally, title,
 }
 
 with test_tabs
@@ -119,7 +119,7 @@ test "each day keeps its own try, and leaves the kept link and the last of the t
   tab.visit("/?day=2027-02-23")
   expect heading(tab) == "Daily, on Sunflower / 23 February 2027 / Made in 1 slide"
   expect slides_made(tab).is_empty() and hints(tab).is_empty()
-  tab.click("Hint")
+  click_slowly(tab, "Hint")
   tab.click("Today")
   expect slides_made(tab).size == 1 and hints(tab).size == 1 and tally(tab) == left
 

@@ -6,7 +6,8 @@ import ./catalog { levels, puzzles }
 import ./code
 import ./game { Game }
 import ./player {
-  award, hint_cost, hints, line_up, pick_level, showing_cost, slides_made, standings, tally, title,
+  award, click_slowly, hint_cost, hints, line_up, pick_level, showing_cost, slides_made, standings,
+  tally, title,
 }
 import ./slide { Slide }
 import ./svg
@@ -95,7 +96,7 @@ type Change = right_slide | wrong_slide | slide_cut_short | undo | hint | watch
 
 fn Model.change(edit self, tab: BrowserTab, edit played: Played, change: Change, gate: slide.Gate) {
   if played.is_watching {
-    tab.click("Done")
+    click_slowly(tab, "Done")
     played.is_watching = false
     expect_shown(tab, played)
   }
@@ -114,14 +115,14 @@ fn Model.change(edit self, tab: BrowserTab, edit played: Played, change: Change,
     }
     :hint => {
       if played.is_won() or played.hints_taken == 2 * recording.size { return }
-      tab.click("Hint")
+      click_slowly(tab, "Hint")
       played.hints_taken += 1
       if played.place is :level(index) {
         @told.get_or_insert(index, []).extend(played.hints_after(played.hints_taken))
       }
     }
     :watch => {
-      tab.click("Show me")
+      click_slowly(tab, "Show me")
       for key in ["f", "z", "s"] { tab.press(key) }
       played.is_watching = true
       if played.place is :level(index) {
