@@ -1,7 +1,8 @@
 import test_tabs { BrowserTab, css, open_blank_tab, open_tab, wait }
 import ./catalog
 import ./player {
-  award, click_slowly, clock_on, date_of, heading, line_up, play, solve_day, tally, title,
+  award, click_slowly, clock_on, date_of, heading, line_up, play, slides_made, solve_day, tally,
+  title,
 }
 
 // Each win is a day, and the date on which it was scored.
@@ -132,4 +133,76 @@ test "one of the twelve shows no streak at its win, and leaves Today marked" wit
   tab = open_tab("/")
   play(tab, catalog.levels[0].recording)
   expect award(tab) == ["Gold"] and is_today_marked(tab)
+}
+
+// Makes a gentle, clockwise slide, and lets it play for a second.
+fn begin_slide(tab: BrowserTab, gate: Int, aim: Int) {
+  tab.set_frame_rate(4)
+  line_up(tab, gate, aim)
+  tab.click("Slide")
+  wait(1s)
+}
+
+// The streak, and then each of this month's medals and best scores.
+fn calendar_shown(tab: BrowserTab) -> List<Text> {
+  tab.click("Puzzles")
+  texts = tab.texts(css(".streak, .day small"))
+  tab.press("escape")
+  texts
+}
+
+test "a winning slide that's left to play out counts for its day, which still shows the win"
+    with test_tabs {
+  set_time_limit(120s)
+  tab = open_tab("/")
+  tab.click("Today")
+  begin_slide(tab, 7, 10)
+  tab.click("Free play")
+  expect not is_today_marked(tab)
+  wait(24h)
+  expect calendar_shown(tab) == ["Streak: 1 day", "Gold"]
+
+  tab.click("Today")
+  begin_slide(tab, 8, -3)
+  tab.close()
+  wait(24h)
+  later = open_tab("/")
+  expect calendar_shown(later) == ["Streak: 2 days", "Gold", "Gold"]
+  later.visit("/?day=2027-03-02")
+  expect slides_made(later).size == 1 and tally(later) == "59 of 59 match"
+  expect award(later) == ["Gold", "Streak: 2 days"]
+}
+
+fn open_just_before_midnight() -> BrowserTab {
+  tab = open_tab("/?day=2027-03-01")
+  wait(15h - 2s)
+  tab
+}
+
+test "a slide that's made just before midnight is judged once it has settled, and is on time"
+    with test_tabs {
+  tab = open_just_before_midnight()
+  begin_slide(tab, 7, 10)
+  expect tally(tab) == "– of 50 match" and award(tab).is_empty() and is_today_marked(tab)
+  expect calendar_shown(tab) == ["Streak: 0 days"]
+  wait(15s)
+  expect award(tab) == ["Gold", "Streak: 1 day"]
+}
+
+test "a winning slide that's taken back, and made again after midnight, is late" with test_tabs {
+  tab = open_just_before_midnight()
+  begin_slide(tab, 7, 10)
+  tab.click("Undo")
+  wait(11s)
+  tab.click("Slide")
+  wait(15s)
+  expect award(tab) == ["Gold", "Streak: 0 days"]
+}
+
+test "a losing slide that's left to play out wins nothing" with test_tabs {
+  tab = open_just_before_midnight()
+  begin_slide(tab, 6, 0)
+  tab.click("Free play")
+  wait(15s)
+  expect calendar_shown(tab) == ["Streak: 0 days"]
 }
