@@ -1,8 +1,8 @@
 import test_tabs { BrowserTab, css, open_blank_tab, open_tab, wait }
 import ./catalog
 import ./player {
-  award, click_slowly, clock_on, date_of, heading, line_up, play, slides_made, solve_day, tally,
-  title,
+  award, click_slowly, clock_on, date_of, heading, line_up, pick_level, play, slides_made,
+  solve_day, tally, title,
 }
 
 // Each win is a day, and the date on which it was scored.
@@ -205,4 +205,86 @@ test "a losing slide that's left to play out wins nothing" with test_tabs {
   tab.click("Free play")
   wait(15s)
   expect calendar_shown(tab) == ["Streak: 0 days"]
+}
+
+type Exit = free_play | level | other_day | back | reload | other_address | close | hide | kill
+
+// Returns the browser that the player comes back to.
+fn leave(tab: BrowserTab, exit: Exit) -> Text {
+  match exit {
+    :free_play => tab.click("Free play")
+    :level => pick_level(tab, "2. Millrace")
+    :other_day => {
+      for label in ["Puzzles", "Previous month", "22 February 2027"] { tab.click(label) }
+    }
+    :back => tab.back()
+    :reload => tab.reload()
+    :other_address => tab.visit("/?puzzle=rings-579")
+    :close => tab.close()
+    :hide => tab.hide()
+    :kill => {
+      // A browser that's killed tells the page nothing, and starts again with what it had saved.
+      restarted = open_blank_tab(browser: "restarted")
+      for key in tab.stored_keys(:local) { restarted.store(:local, key, tab.stored(:local, key)) }
+      return "restarted"
+    }
+  }
+
+  "tab"
+}
+
+test "however a winning slide is left, and whenever the player is back, it goes by when it was made"
+    with test_tabs {
+  set_time_limit(120s)
+  exit = each(Exit.all)
+  (made_after, back_after, streak_then) = each(
+    (15h - 2s, 15s, "Streak: 1 day"),
+    (0s, 24h, "Streak: 1 day"),
+    (15h + 2s, 15s, "Streak: 0 days"),
+  )
+
+  tab = open_tab("/?puzzle=rings-344")
+  tab.click("Today")
+  tab.click("Hint")
+  wait(made_after)
+  begin_slide(tab, 7, 10)
+  browser = leave(tab, exit)
+  wait(back_after)
+
+  later = open_tab("/", browser: browser)
+  expect calendar_shown(later) == [streak_then, "Silver"]
+
+  // A reload has already reopened the day, and shown the win.
+  later.visit("/?day=2027-03-01")
+  expect award(later) == if exit == :reload { List<Text>() } else { ["Silver", streak_then] }
+}
+
+test "a tab that's already open counts a slide that was left, at once unless it was only hidden"
+    with test_tabs {
+  set_time_limit(120s)
+  (tab, other) = (open_tab("/?puzzle=rings-344"), open_tab("/"))
+  exit = each(Exit.all.filter(it => it != :kill))
+  tab.click("Today")
+  begin_slide(tab, 7, 10)
+  expect is_today_marked(other)
+  _ = leave(tab, exit)
+  if exit == :hide { wait(15s) }
+  expect not is_today_marked(other) and calendar_shown(other) == ["Streak: 1 day", "Gold"]
+}
+
+test "no tab judges a slide while the player stays with it, and one that's taken back wins nothing"
+    with test_tabs {
+  set_time_limit(120s)
+  (tab, other) = (open_tab("/?day=2027-03-01"), open_tab("/"))
+  begin_slide(tab, 7, 10)
+  later = open_tab("/")
+  while not tab.is_visible("1 s") {
+    expect [tab, other, later].all(it => is_today_marked(it))
+    wait(500ms)
+  }
+
+  tab.click(each("Undo", "Start over"))
+  if each(false, true) { tab.close() }
+  wait(1m)
+  for it in [other, later, open_tab("/")] { expect calendar_shown(it) == ["Streak: 0 days"] }
 }
