@@ -82,7 +82,14 @@ opens from it, and shows its medal, or else any best score.
   isn't real gets a notice, and then what a bare address opens. The address stays until you move on, so a
   reload after midnight opens the day. With `puzzle` in the address, even a broken one, `day` is ignored.
 - The streak is the run of days, ending today or yesterday, each first won on its own date, going by the
-  local date when the win was scored. A late win earns its medal, but mends no streak.
+  local date when the winning slide was made. A late win earns its medal, but mends no streak.
+- If you stay with a slide, nothing is judged until it settles, and one that's taken back sooner wins
+  nothing. If you leave a day's winning slide, by opening anything else, reloading or closing the tab, the
+  win counts at once in Today, the calendar and the streak. The day still shows it when it's reopened.
+- **A tab that's hidden or killed mid-slide has been left too,** but another tab can't tell that from one
+  that's being watched. So any other tab that's in view counts the win a second after the slide should
+  have settled. The ticket doesn't say whether switching tabs is leaving, and this way no streak is lost.
+- Wins that were saved under the old rule keep their dates, and a slide that was goes by when it's scored.
 
 ## Medals
 
@@ -108,7 +115,7 @@ A try is a puzzle's slides and the hints taken.
 - Each day and each of the twelve keeps its try through reloads and visits elsewhere. So does one
   friend's link, the last on which you made a slide or took a hint. Opening, undoing or winning another
   doesn't replace it.
-- A slide that was still playing out comes back settled, and is scored then.
+- A slide that was still playing out comes back settled, and is scored then. Only a day's win counts sooner.
 - A win stays on show, but its puzzle next opens bare, without hints. If you take back a slide of it
   first, what's left is a try again, hints and all.
 - An address with no link or day opens the one of the twelve that was last opened or played, in any tab. If
@@ -134,6 +141,7 @@ counted in ticks, 60 to a second, and a showing is what Show me plays.
 | A needle is read as the closest of eight directions, and a tie goes to the first, clockwise from north. One that points exactly in a direction reads as that direction. | compass.stet |
 | The score is the number of needles that read as pictured, and is perfect exactly when they all do. | compass.stet, game.stet |
 | The needles to be ringed are just those that don't match, once each. There are none during a slide or in free play. | game.stet |
+| A slide that's still playing out is taken for a winning one exactly when it would have a perfect score once settled. | game.stet |
 | The magnet never overlaps a stud, and is off the glass within seven seconds. | slide.stet |
 | A puzzle's best score is its win, or else the score with the most matches. Recording a score changes no other puzzle's. Only a win makes a puzzle solved, and it stays so. | progress.stet |
 | A game that's resumed from a try has just the needles and score of one in which those slides were made by hand. | tries.stet, game.stet |
@@ -159,6 +167,8 @@ experimental model of a page. These are only tested:
   row, but not that the buttons and keys use only those steps.
 - Which days count toward the streak (those first won on their own dates), which count as won, and that the
   first day is 1 January 2027. The claims take all three from the code.
+- That a win gets the date of its slide, and is counted when that's left and not before. streak.tests
+  leaves in nine ways, on either side of midnight, and looks from other tabs.
 - The physics: that needles swing smoothly after the magnet and form chains and whirls, that flips
   spread after it has left, and that studs bend the course. The proofs hold whatever the needles do.
 - That the magnet gets anywhere, since its claims only limit a course. A test follows all 3,024 courses
@@ -210,8 +220,8 @@ seconds between slides.
 
 The rules have no vars or views. Read them in the order vector, compass, slide, needles, board, puzzle
 and game, and then showing, tries, days, medals and streak. session.stet holds the page's state, today.stet
-follows the clock, saved_tries.stet and saved_medals.stet use the browser's storage, and app.stet puts
-the views together.
+follows the clock, saved_tries.stet, saved_medals.stet and winning_slides.stet use the browser's storage,
+and app.stet puts the views together.
 
 catalog.stet lists the levels' slides, which scout/main.stet found, and almanac.txt the days', which
 scout/almanac.stet found. The needles are chaotic, so any change to the physics or a table would change

@@ -128,6 +128,20 @@ pub fn Game.score(self) -> Score? {
   compass.score(@rest.map(reading), (try @puzzle).picture)
 }
 
+// Whether the slides so far win, if the last is left to settle.
+pub fn Game.will_win(self) -> Bool {
+  claim result == (@puzzle is some(puzzle) and @board.after(@slides).map(reading) == puzzle.picture)
+
+  @puzzle is some(puzzle) and @rest.map(reading) == puzzle.picture
+}
+
+// Nobody wins by leaving a slide that would have lost if they'd stayed, or the other way round.
+pub proof fn leaving_wins_as_staying_does(played: Game, settled: Game) {
+  require identical(settled.puzzle, played.puzzle) and settled.slides == played.slides
+  require settled.ticks_left == 0
+  claim played.will_win() == (settled.score() is some(score) and score.is_perfect())
+}
+
 // The needles that the score didn't count.
 pub fn Game.misses(self) -> List<Int> {
   claim if @ticks_left > 0 or @puzzle is none { result.is_empty() }

@@ -51,6 +51,7 @@ pub view Help(on.close) {
         <h3>"Keep a streak"</h3>
         <p>
           "Your streak is the run of days, up to today or yesterday, that you won on their own dates. "
+          "A win goes by when you made its winning slide, even if you leave before that settles. "
           "A late win earns its medal, but doesn't mend a streak."
         </p>
       </div>

@@ -14,8 +14,12 @@ pub table Medal | label: Str {
 
 pub Medal is Json
 
-pub data Win { medal: Medal, scored_on: Date }
-pub Win is Json { is_saved = true }
+pub data Win { medal: Medal, won_on: Date }
+
+pub Win is Json {
+  is_saved = true
+  won_on as "scored_on"
+}
 
 pub fn medal_for(slide_count: Size, hints_taken: Size) -> Medal {
   require slide_count > 0
@@ -72,11 +76,11 @@ pub fn Ledger.keep_win(edit self, name: Str, win: Win) {
   if not @wins.has(name) { @wins[name] = win }
 }
 
-pub fn Ledger.note_win(edit self, name: Str, slide_count: Size, today: Date) {
+pub fn Ledger.note_win(edit self, name: Str, slide_count: Size, won_on: Date) {
   require slide_count > 0
 
   claim if not old @wins.has(name) {
-    @wins.get(name) == Win { medal: medal_for(slide_count, @hints_on(name)), scored_on: today }
+    @wins.get(name) == Win { medal: medal_for(slide_count, @hints_on(name)), won_on }
   }
 
   // Nobody's medal or streak is changed by playing again, and no other puzzle gains one.
@@ -84,7 +88,7 @@ pub fn Ledger.note_win(edit self, name: Str, slide_count: Size, today: Date) {
   claim every other: Text { other == name or @wins.has(other) == old @wins.has(other) }
   claim identical(@hints, old @hints)
 
-  @keep_win(name, Win { medal: medal_for(slide_count, @hints_on(name)), scored_on: today })
+  @keep_win(name, Win { medal: medal_for(slide_count, @hints_on(name)), won_on })
 }
 
 // What the medal would fall to, if a try that has had this many hints took another. It's none if

@@ -19,7 +19,7 @@ test "the most hints in any try decide a medal, and the first win fixes it" {
   ledger.note_win("Riptide", 3, monday)
   ledger.note_hints("Swarm", 6)
   ledger.note_win("Swarm", 3, tuesday)
-  expect ledger.wins.get("Swarm") == Win { medal: :silver, scored_on: monday }
+  expect ledger.wins.get("Swarm") == Win { medal: :silver, won_on: monday }
   expect ledger.medal_on("Riptide") == :gold and ledger.medal_on("Lodestar") is none
 }
 

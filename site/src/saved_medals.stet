@@ -2,9 +2,9 @@
 // storage, so nothing here is ever changed: each medal, and each count of hints, is a new key.
 import json
 import storage
+import time { Date }
 import widgets/toasts
 import ./medals { Ledger, Win }
-import ./today
 
 // This also has whatever the browser refused to save.
 pub var ledger = caught_up(Ledger())
@@ -48,10 +48,10 @@ fn save_hints(name: Str) -> Bool {
   count == 0 or Storage.set(:local, "medals/{name}/hints/{count}", "")
 }
 
-pub fn note_win(name: Str, slide_count: Size) {
+pub fn note_win(name: Str, slide_count: Size, won_on: Date) {
   // A tab that was frozen hasn't heard what the others did.
   catch_up()
-  @ledger.note_win(name, slide_count, today.read_clock())
+  @ledger.note_win(name, slide_count, won_on)
 
   key = "medals/{name}/win"
   if saved_win(key) is not none { return }

@@ -15,10 +15,11 @@ import ./puzzle { Puzzle }
 import ./saved_medals
 import ./saved_tries
 import ./showing { Showing }
-import ./slide { Slide, tick_seconds }
+import ./slide { Slide, tick_seconds, ticks_per_second }
 import ./streak
 import ./today
 import ./tries { Try }
+import ./winning_slides
 
 const first_plan = Slide { gate: 6 }
 
@@ -246,6 +247,7 @@ pub fn open_today() { open(:day(day_if_out("{today.read_clock()}") else return))
 fn put_on_table(next: Source) {
   if next == @source { return }
 
+  winning_slides.leave()
   @source = next
   @game = new_game(next)
   @showing = none
@@ -275,6 +277,10 @@ pub fn launch() {
 
   @game.slide(@plan)
   keep_try()
+  if @source is :day(day) and @game.will_win() {
+    lasts = 1s * @game.ticks_left / ticks_per_second
+    winning_slides.begin(days.name_of(day), @recording.size, lasts)
+  }
 }
 
 pub fn start_showing() {
@@ -320,7 +326,7 @@ task judge_kept_try {
 }
 
 fn judge() {
-  // Only this notes a score or a win, so watching can't.
+  // Only this scores what's on the table, so watching can't win.
   proved require @showing is none
 
   earned = @score else return
@@ -329,7 +335,7 @@ fn judge() {
   if @is_solved and is_kept() and @puzzle is some(won) { replace_try(Try(won)) }
 
   name = scored_name(@source) else return
-  if @is_solved { saved_medals.note_win(name, @recording.size) }
+  if @is_solved { winning_slides.count_win(name, @recording.size) }
   @saved.change(it => it.note(name, earned))
 }
 
@@ -345,6 +351,7 @@ fn rewind(kept: Size) {
 
   @plan = @slides.get(kept) else return
   @game.rewind(kept)
+  winning_slides.take_back()
   if is_kept() { keep_try() }
 }
 

@@ -7,7 +7,7 @@ pub fn is_won(ledger: Ledger, day: Date) -> Bool { ledger.wins.has(name_of(day))
 
 fn was_won_on_its_date(ledger: Ledger, today: Date, days_ago: Size) -> Bool {
   day = today.plus_days(-days_ago) else return false
-  ledger.wins.get(name_of(day)) is some(win) and win.scored_on == day
+  ledger.wins.get(name_of(day)) is some(win) and win.won_on == day
 }
 
 pub fn streak(ledger: Ledger, today: Date) -> Size {

@@ -5,10 +5,10 @@ import ./player {
   solve_day, tally, title,
 }
 
-// Each win is a day, and the date on which it was scored.
+// Each win is a day, and the date on which it was won.
 fn ledger_of(wins: [(Str, Str)]) -> Ledger {
   var ledger = Ledger()
-  for (day, scored_on) in wins { ledger.note_win(day, 1, date_of(scored_on)) }
+  for (day, won_on) in wins { ledger.note_win(day, 1, date_of(won_on)) }
 
   ledger
 }
@@ -24,12 +24,9 @@ test "a streak runs across a year's end and a leap day, and lasts through the da
 }
 
 test "a day that's won late, or early by a clock that went back, is no part of a streak" {
-  scored_on = each("2027-03-01", "2027-03-03")
-  ledger = ledger_of([
-    ("2027-03-01", "2027-03-01"),
-    ("2027-03-02", scored_on),
-    ("2027-03-03", "2027-03-03"),
-  ])
+  won_on = each("2027-03-01", "2027-03-03")
+  ledger =
+    ledger_of([("2027-03-01", "2027-03-01"), ("2027-03-02", won_on), ("2027-03-03", "2027-03-03")])
 
   expect streak(ledger, date_of("2027-03-03")) == 1
   expect streak(ledger_of([("First Pass", "2027-03-03")]), date_of("2027-03-03")) == 0
@@ -99,9 +96,9 @@ test "a streak grows day by day, and a win after midnight doesn't mend it" with 
   expect award(tab) == ["Gold", "Streak: 1 day"]
 }
 
-test "a win goes by the local date when it's scored, and not when its slide was made"
+test "a win goes by the local date when its slide was made, and not when it's scored"
     with test_tabs {
-  (pause, expected) = each((0s, "Streak: 1 day"), (2m, "Streak: 0 days"))
+  (delay, expected) = each((0s, "Streak: 1 day"), (2m, "Streak: 0 days"))
   tab = open_blank_tab()
   tab.set_time_zone("Asia/Kolkata")
   tab.visit("/?day=2027-03-01")
@@ -109,10 +106,10 @@ test "a win goes by the local date when it's scored, and not when its slide was 
   line_up(tab, it.gate, it.aim, pace: it.pace.label, spin: it.spin.label)
 
   // Midnight there is at 18:30 UTC.
-  wait(9h + 29m)
+  wait(9h + 29m + delay)
   tab.click("Slide")
   tab.hide()
-  wait(pause)
+  wait(each(0s, 2m))
   tab.show()
   tab.click("Skip ahead")
   expect award(tab) == ["Gold", expected]
@@ -287,4 +284,87 @@ test "no tab judges a slide while the player stays with it, and one that's taken
   if each(false, true) { tab.close() }
   wait(1m)
   for it in [other, later, open_tab("/")] { expect calendar_shown(it) == ["Streak: 0 days"] }
+}
+
+test "a win that an older page saved keeps its date, and its slide goes by when it's scored"
+    with test_tabs {
+  (pause, expected) = each((0s, "Streak: 2 days"), (24h, "Streak: 0 days"))
+  tab = open_blank_tab()
+  tab.store(:local, "medals/2027-02-28/win", `{"medal":"bronze","scored_on":"2027-02-28"}`)
+  puzzle = `{"layout":"sunflower","recording":[{"gate":7,"aim":10}]`
+  tab.store(:local, "try/2027-03-01", puzzle + `,"slides":[{"gate":7,"aim":10}],"hints_taken":0}`)
+  tab.visit("/")
+  expect calendar_shown(tab) == ["Streak: 1 day"]
+  wait(pause)
+  tab.visit("/?day=2027-03-01")
+  expect award(tab) == ["Gold", expected]
+}
+
+test "a win that was left outlasts another tab's slides and undo, and its later hints cost nothing"
+    with test_tabs {
+  set_time_limit(120s)
+  (tab, other) = (open_tab("/?day=2027-03-01"), open_tab("/?day=2027-03-01"))
+  begin_slide(tab, 7, 10)
+  _ = leave(tab, each(Exit.close, Exit.hide))
+  begin_slide(other, each(6, 7), 10)
+  other.click("Undo")
+  wait(15s)
+  other.click("Hint")
+  wait(24h)
+  expect calendar_shown(open_tab("/")) == ["Streak: 1 day", "Gold"]
+}
+
+test "a day that's reopened just after its tab was killed goes by when its slide was made"
+    with test_tabs {
+  tab = open_just_before_midnight()
+  begin_slide(tab, 7, 10)
+  browser = leave(tab, :kill)
+  wait(2s)
+  later = open_tab("/?day=2027-03-01", browser: browser)
+  expect award(later) == ["Gold", "Streak: 1 day"]
+  expect not later.stored_keys(:local).any(key => key.starts_with("winning/"))
+}
+
+test "a tab that's hidden leaves a slow slide to its own tab, and counts it only once it's seen"
+    with test_tabs {
+  set_time_limit(120s)
+  (tab, other) = (open_tab("/?day=2027-03-01"), open_tab("/"))
+  other.hide()
+  begin_slide(tab, 7, 10)
+  tab.hide()
+  wait(1m)
+  is_taken_back = each(false, true)
+  if is_taken_back {
+    tab.show()
+    tab.click("Undo")
+  }
+
+  other.show()
+  expect is_today_marked(other) == is_taken_back
+}
+
+test "with storage full, a slide that's left still counts in its own tab, which warns of the loss"
+    with test_tabs {
+  tab = open_just_before_midnight()
+  tab.set_storage_full(true)
+  begin_slide(tab, 7, 10)
+  wait(2s)
+  tab.click("Free play")
+  expect tab.screen().contains("This browser won't save your medal")
+  expect calendar_shown(tab) == ["Streak: 1 day", "Gold"]
+}
+
+test "a saved winning slide that can't be read is ignored" with test_tabs {
+  slide =
+    `{"name":"2027-03-01","slide_count":1,"made_on":"2027-03-01","due":"2027-03-01T08:00:00Z"}`
+  (text, is_marked) = each(
+    (slide, false),
+    (slide.first_bytes(30), true),
+    (slide.replace(`"slide_count":1`, `"slide_count":0`), true),
+  )
+
+  tab = open_blank_tab()
+  tab.store(:local, "winning/2027-03-01/1803888000000", text)
+  tab.visit("/")
+  expect is_today_marked(tab) == is_marked
 }

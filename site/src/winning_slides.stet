@@ -1,0 +1,93 @@
+// A day's winning slide, from when it's made until its win is counted. That's when it has settled,
+// or when the player leaves it. A tab can be killed without warning, so the slide is saved at once,
+// under a key of its own that no other tab's try can replace.
+import json { Json }
+import storage
+import time { Date }
+import ./puzzle { max_slides }
+import ./saved_medals
+import ./today
+
+const prefix = "winning/"
+
+// A slide takes a few frames longer than its ticks.
+const slack = 1s
+
+// If it's still saved at `due`, its tab has been hidden or killed.
+data WinningSlide { name: Text, slide_count: Size, made_on: Date, due: Moment }
+  where 0 < slide_count <= max_slides
+WinningSlide is Json { is_saved = true }
+
+fn WinningSlide.key(self) -> Text { "{prefix}{@name}/{@due.ms()}" }
+
+// The one that's playing out in this tab, which the browser may have refused to save.
+var playing: WinningSlide? = none
+
+fn saved() -> List<WinningSlide> {
+  Storage.keys(:local)
+    .filter(key => key.starts_with(prefix))
+    .filter_map(key => json.try_decode<WinningSlide>(try Storage.get(:local, key)))
+}
+
+pub fn begin(name: Str, slide_count: Size, lasts: Duration) {
+  it = WinningSlide {
+    name,
+    slide_count,
+    made_on: today.read_clock(),
+    due: Clock.now() + lasts + slack,
+  }
+
+  _ = Storage.set(:local, it.key(), json.encode(it))
+  @playing = it
+}
+
+fn forget(it: WinningSlide) {
+  _ = Storage.set(:local, it.key(), none)
+  if @playing == it { @playing = none }
+}
+
+pub fn take_back() { forget(@playing else return) }
+
+pub fn leave() {
+  it = @playing else return
+  count_win(it.name, it.slide_count)
+}
+
+// A win with no slide here, such as one from a try that an older page saved, goes by today.
+pub fn count_win(name: Str, slide_count: Size) {
+  var slides = saved()
+  if @playing is some(it) { slides.push(it) }
+  slides.retain(it => it.name == name)
+
+  // This comes first, since it makes room for the win if storage is full.
+  for it in slides { forget(it) }
+  saved_medals.note_win(name, slide_count, slides.map(it => it.made_on).min() else today.read_clock())
+}
+
+task leave_with_the_page {
+  loop {
+    await Window.wait_for(["pagehide"])
+    leave()
+  }
+}
+
+// Until a slide is due, the player may be watching it in another tab, and may take it back. They may
+// be later too, unless they're looking at this one.
+action count_overdue() {
+  restart if running
+
+  for it in saved().filter(it => @playing != it).sorted_by(it => it.due) {
+    now = Clock.now()
+    if now < it.due { await sleep(it.due - now) }
+    if Window.is_visible() and saved().has(it) { count_win(it.name, it.slide_count) }
+  }
+}
+
+live other_tabs = storage.watch(prefix, on.outside_change: count_overdue())
+
+task count_on_return {
+  loop {
+    count_overdue()
+    await Window.wait_for(["visibilitychange", "focus", "pageshow"])
+  }
+}
