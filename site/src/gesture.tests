@@ -66,3 +66,14 @@ test "only the main button aims" {
   drag_through(tab, [(0.0, 0.0)])
   expect gate_and_aim(tab) == ["6 o'clock", "straight"]
 }
+
+test "a pinch from two gates toward the middle makes no slide, and changes nothing" {
+  tab = open_tab("/")
+  tabletop = css(".tabletop")
+  tab.finger_down(tabletop, -5.35, 0.0)
+  tab.finger_down(tabletop, 5.35, 0.0, finger: 2)
+  tab.finger_move(tabletop, -0.5, 0.0)
+  tab.finger_move(tabletop, 0.5, 0.0, finger: 2)
+  for finger in [1, 2] { tab.finger_up(finger: finger) }
+  expect slides_made(tab).is_empty() and gate_and_aim(tab) == ["6 o'clock", "straight"]
+}

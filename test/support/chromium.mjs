@@ -49,12 +49,14 @@ async function send(method, params = {}, sessionId) {
   return reply.result;
 }
 
-// Each tab is in a browser with nothing saved.
-export async function openTab() {
+// Each tab is in a browser with nothing saved. `setup` has DevTools commands to send before it loads.
+export async function openTab(setup = {}) {
   const { browserContextId } = await send("Target.createBrowserContext");
   const { targetId } = await send("Target.createTarget", { url: "about:blank", browserContextId });
   const { sessionId } = await send("Target.attachToTarget", { targetId, flatten: true });
   const tab = {
+    send: (method, params) => send(method, params, sessionId),
+    close: () => send("Target.closeTarget", { targetId }),
     async run(code, ...values) {
       const expression = `(${code})(...${JSON.stringify(values)})`;
       const options = { expression, returnByValue: true, awaitPromise: true, userGesture: true };
@@ -91,6 +93,7 @@ export async function openTab() {
     }, selector, property),
   };
 
+  for (const [method, params] of Object.entries(setup)) await tab.send(method, params);
   await tab.visit("/");
   await tab.until(() => document.querySelector(".tabletop") !== null);
   return tab;
