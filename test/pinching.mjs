@@ -2,7 +2,7 @@
 // Checks that a pinch on the table zooms a phone's screen, which a page test can't observe.
 import assert from "node:assert/strict";
 import { setTimeout as sleep } from "node:timers/promises";
-import { openTab, runChecks } from "./support/chromium.mjs";
+import { openTab, runChecks, winningKeys } from "./support/chromium.mjs";
 
 const screen = { width: 390, height: 664 };
 const firstPlan = ["6 o'clock", "straight"];
@@ -90,4 +90,85 @@ async function zoomingInDuringASlideIsNoTrap() {
   await tab.close();
 }
 
-await runChecks([zoomingInDuringASlideIsNoTrap]);
+async function aPinchZoomsInAndOutAtAnyTime() {
+  const times = {
+    "lining up": tab => tab.press("eddw"),
+    "with no slides left": tab => tab.press("sfsfsf"),
+    "after a win": tab => tab.press(winningKeys + "sf"),
+    "during a showing": tab => tab.run(() => document.querySelector(".show-me button").click()),
+    "in free play": tab => tab.click("Free play"),
+  };
+
+  for (const [time, reach] of Object.entries(times)) {
+    const tab = await openPhone();
+    await reach(tab);
+    const before = await shown(tab);
+    await pinch(tab, 80, 280);
+    assert((await zoom(tab)) > 1.5, `it doesn't zoom in ${time}`);
+    await pinch(tab, 340, 40);
+    assert.equal(await zoom(tab), 1, `it doesn't zoom out ${time}`);
+    assert.deepEqual(await shown(tab), before);
+    await tab.close();
+  }
+}
+
+// Whatever is drawn on or over the table, and not just its middle, has to let a pinch through.
+async function nothingStopsAPinch() {
+  const tab = await openPhone();
+  await tab.click("Puzzles");
+  const stoppers = await tab.run(async () => {
+    // This puts up the shield against a double tap.
+    document.querySelector("dialog").dispatchEvent(new PointerEvent("pointerup"));
+    await new Promise(requestAnimationFrame);
+    const allows = it => /auto|manipulation|pinch-zoom/.test(getComputedStyle(it).touchAction);
+    return [...document.querySelectorAll(":not(input)")].filter(it => !allows(it)).map(it => it.classList[0]);
+  });
+
+  assert.deepEqual(stoppers, []);
+  await tab.close();
+}
+
+async function itZoomsHoweverTheFingersLand() {
+  for (const [first, dragged, second] of [
+    [[0, 5.35], [0, 2], [0, -1]], // The first finger has already thrown the magnet.
+    [[3, 4], [3, 4], [5.9, 5.9]], // The second is beside the table.
+    [[5.9, 5.9], [5.9, 5.9], [3, 4]], // The first is.
+  ]) {
+    const tab = await openPhone();
+    await tab.press("e");
+    const before = await shown(tab);
+    const [start, held, other] = await Promise.all([first, dragged, second].map(it => onTable(tab, ...it)));
+    await touch(tab, "touchStart", [start]);
+    await move(tab, [start], [held]);
+    await touch(tab, "touchStart", [held, other]);
+    const away = (it, from) => ({ x: it.x, y: it.y + Math.sign(it.y - from.y) * 130 });
+    await move(tab, [held, other], [away(held, other), away(other, held)]);
+    await lift(tab);
+    assert((await zoom(tab)) > 1.5, `it doesn't zoom from ${first} and ${second}`);
+    assert.deepEqual(await shown(tab), before);
+    await tab.close();
+  }
+}
+
+async function oneFingerStillSlidesWhenZoomed() {
+  const tab = await openPhone();
+  await pinch(tab, 100, 160);
+  const scale = await zoom(tab);
+  assert(scale > 1 && scale < 1.5, `the zoom is ${scale}`);
+
+  // From 12 o'clock, a point 5.35 ahead and 0.47 to the left is 5 degrees off.
+  const [from, to] = [await onTable(tab, 0, -5.35), await onTable(tab, 0.47, 0)];
+  await touch(tab, "touchStart", [from]);
+  await move(tab, [from], [to]);
+  await lift(tab);
+  assert.deepEqual((await shown(tab)).slides, ["12 o'clock, 5° left, gentle, clockwise"]);
+  await tab.close();
+}
+
+await runChecks([
+  zoomingInDuringASlideIsNoTrap,
+  aPinchZoomsInAndOutAtAnyTime,
+  nothingStopsAPinch,
+  itZoomsHoweverTheFingersLand,
+  oneFingerStillSlidesWhenZoomed,
+]);

@@ -1,5 +1,6 @@
+import random
 import test_tabs { BrowserTab, css, open_tab }
-import ./player { gate_and_aim, slides_made }
+import ./player { gate_and_aim, line_up, slides_made }
 
 with test_tabs
 
@@ -76,4 +77,41 @@ test "a pinch from two gates toward the middle makes no slide, and changes nothi
   tab.finger_move(tabletop, 0.5, 0.0, finger: 2)
   for finger in [1, 2] { tab.finger_up(finger: finger) }
   expect slides_made(tab).is_empty() and gate_and_aim(tab) == ["6 o'clock", "straight"]
+}
+
+// These are on two gates, on the glass, and in a corner that's off the table.
+const spots = [(-5.35, 0.0), (0.0, 5.35), (0.0, 0.0), (2.0, -3.0), (5.8, 5.8)]
+
+test "wherever two or three fingers land, move and lift, they leave the lined-up slide as it was" {
+  set_time_limit(5m)
+  var rng = random.new(1)
+  tab = open_tab("/")
+  tabletop = css(".tabletop")
+  line_up(tab, 2, -4)
+  for first in spots {
+    for second in spots {
+      // The first finger may be dragged anywhere before the second joins it.
+      dragged = spots[rng.below(spots.size)]
+      tab.finger_down(tabletop, first.0, first.1)
+      tab.finger_move(tabletop, dragged.0, dragged.1)
+      tab.finger_down(tabletop, second.0, second.1, finger: 2)
+
+      var down: List<Int> = [1, 2]
+      while not down.is_empty() {
+        (finger, (x, y)) = (1 + rng.below(3), spots[rng.below(spots.size)])
+        if not down.has(finger) {
+          if rng.below(3) > 0 { continue }
+          tab.finger_down(tabletop, x, y, finger: finger)
+          down.push(finger)
+        } else if rng.below(2) == 0 {
+          tab.finger_move(tabletop, x, y, finger: finger)
+        } else {
+          tab.finger_up(finger: finger)
+          down.retain(it => it != finger)
+        }
+      }
+
+      expect slides_made(tab).is_empty() and gate_and_aim(tab) == ["2 o'clock", "20° left"]
+    }
+  }
 }
