@@ -21,7 +21,8 @@ It's written in Stet, whose pages are experimental. It has been tried only in Ch
 ## How to play
 
 Pick a numbered gate, drag on the glass to aim, choose a pace and a spin, and press **Slide**. Or drag
-from a gate onto the glass and let go. **How to play** lists the keys.
+from a gate onto the glass and let go. **How to play** lists the keys. A pinch on the table zooms at
+any time, makes no slide, and leaves the lined-up slide as it was before the first finger came down.
 
 One notch of aim can change half the needles, so the table gives clues. The slides that made the picture
 left white scuffs, which turn gold when your course follows them. Their spins and their order are yours
@@ -204,6 +205,8 @@ experimental model of a page. These are only tested:
   advice's words.
 - That it fits those three phones with every advice, hint and medal and while showing, and that a double click or tap
   doesn't fall through a dialog, or cost more on any button than its note said. These run in Chromium, and no real phone has been tried.
+- That a pinch zooms, and changes nothing in the game. gesture.tests draws touches of two and three fingers,
+  and test/pinching.mjs reads the zoom in Chromium's emulation of a phone.
 - What's drawn. Tests read back the needles, at rest and swinging, and the chains, rings, scuffs, magnet
   and wake. They read the SVG and not its pixels, so most of the styling is unchecked.
 - That scuffs are white and turn gold, that the eight directions and three medals have their colors, and

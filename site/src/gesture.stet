@@ -1,5 +1,7 @@
 // Follows a mouse or a finger on the table. A press on the rail picks up the magnet, which is slid
-// if it's let go over the glass. A press on the glass only aims.
+// if it's let go over the glass. A press on the glass only aims. Two fingers are a pinch, which is
+// left to the browser.
+import browser
 import ./pointing { aim_toward, is_on_glass, nearest_gate }
 import ./session
 import ./slide { Slide, glass_radius }
@@ -12,7 +14,7 @@ pub const span = 12.0
 const leeway = 0.5
 
 type Intent = carry | throw | aim
-data Grip { pointer: Int, intent: Intent }
+data Grip { pointer: Int, intent: Intent, plan_before: Slide }
 
 var grip: Grip? = none
 
@@ -22,6 +24,7 @@ pub fn press(event: PointerEvent) {
   @grip = Grip {
     pointer: event.id,
     intent: if is_on_glass(point_of(event)) { :aim } else { :carry },
+    plan_before: session.plan,
   }
 
   drag(event)
@@ -35,7 +38,7 @@ pub fn drag(event: PointerEvent) {
     return
   }
 
-  if intent == :carry { @grip = Grip { pointer: event.id, intent: :throw } }
+  if intent == :carry and edit @grip is some(held) { held.intent = :throw }
   session.line_up(Slide { ..session.plan, aim: aim_toward(session.plan.gate, point) })
 }
 
@@ -46,6 +49,14 @@ pub fn release(event: PointerEvent) {
 
 pub fn cancel(event: PointerEvent) {
   if intent_of(event) is not none { @grip = none }
+}
+
+// A finger that joins another, on the table or off it, undoes the press that has the grip. The
+// window hears of it after the table does, so that may be its own.
+task give_way_to_pinch {
+  window.on_pointerdown(event => {
+    if not event.is_primary and @grip.take() is some(held) { session.line_up(held.plan_before) }
+  })
 }
 
 // If the slide is made some other way in the middle of a drag, letting go mustn't make another.

@@ -43,15 +43,19 @@ test "letting go off the glass calls the slide off" {
   expect gate_and_aim(tab) == ["9 o'clock", "straight"] and slides_made(tab).is_empty()
 }
 
-test "a second finger is ignored, and an interrupted touch makes no slide" {
+test "an interrupted touch makes no slide, and keeps its aim unless a second finger had joined it" {
   tab = open_tab("/")
   tabletop = css(".tabletop")
   tab.finger_down(tabletop, -5.35, 0.0)
   tab.finger_move(tabletop, 0.0, 0.0)
-  tab.finger_down(tabletop, 1.0, 3.0, finger: 2)
-  tab.finger_up(finger: 2)
+  (is_joined, gate) = each((false, "9 o'clock"), (true, "6 o'clock"))
+  if is_joined {
+    tab.finger_down(tabletop, 1.0, 3.0, finger: 2)
+    tab.finger_up(finger: 2)
+  }
+
   tab.cancel_touch()
-  expect gate_and_aim(tab) == ["9 o'clock", "straight"] and slides_made(tab).is_empty()
+  expect gate_and_aim(tab) == [gate, "straight"] and slides_made(tab).is_empty()
 
   tab.finger_down(tabletop, 5.35, 0.0)
   tab.finger_move(tabletop, 0.0, 0.0)
@@ -80,31 +84,36 @@ test "a pinch from two gates toward the middle makes no slide, and changes nothi
 }
 
 // These are on two gates, on the glass, and in a corner that's off the table.
-const spots = [(-5.35, 0.0), (0.0, 5.35), (0.0, 0.0), (2.0, -3.0), (5.8, 5.8)]
+const spots: List<(Text, F64, F64)> = [
+  (".tabletop", -5.35, 0.0),
+  (".tabletop", 0.0, 5.35),
+  (".tabletop", 0.0, 0.0),
+  (".tabletop", 2.0, -3.0),
+  (".stage", 5.0, 5.0),
+]
 
 test "wherever two or three fingers land, move and lift, they leave the lined-up slide as it was" {
   set_time_limit(5m)
   var rng = random.new(1)
   tab = open_tab("/")
-  tabletop = css(".tabletop")
   line_up(tab, 2, -4)
   for first in spots {
     for second in spots {
       // The first finger may be dragged anywhere before the second joins it.
       dragged = spots[rng.below(spots.size)]
-      tab.finger_down(tabletop, first.0, first.1)
-      tab.finger_move(tabletop, dragged.0, dragged.1)
-      tab.finger_down(tabletop, second.0, second.1, finger: 2)
+      tab.finger_down(css(first.0), first.1, first.2)
+      tab.finger_move(css(dragged.0), dragged.1, dragged.2)
+      tab.finger_down(css(second.0), second.1, second.2, finger: 2)
 
       var down: List<Int> = [1, 2]
       while not down.is_empty() {
-        (finger, (x, y)) = (1 + rng.below(3), spots[rng.below(spots.size)])
+        (finger, (target, x, y)) = (1 + rng.below(3), spots[rng.below(spots.size)])
         if not down.has(finger) {
           if rng.below(3) > 0 { continue }
-          tab.finger_down(tabletop, x, y, finger: finger)
+          tab.finger_down(css(target), x, y, finger: finger)
           down.push(finger)
         } else if rng.below(2) == 0 {
-          tab.finger_move(tabletop, x, y, finger: finger)
+          tab.finger_move(css(target), x, y, finger: finger)
         } else {
           tab.finger_up(finger: finger)
           down.retain(it => it != finger)

@@ -18,7 +18,7 @@
 
 @keyframes flow { from { stroke-dashoffset: 1.6 } }
 
-.ready { cursor: crosshair; touch-action: none }
+.ready { cursor: crosshair; touch-action: pinch-zoom }
 .ready .gate { cursor: grab }
 .ready .gate:hover circle { fill: #46341c }
 
