@@ -1,7 +1,7 @@
 #!/usr/bin/env node
 // Reads the page's pixels in light and dark high contrast, which a page test can't turn on.
 import assert from "node:assert/strict";
-import { openTab, runChecks } from "./support/chromium.mjs";
+import { openTab, runChecks, winningKeys } from "./support/chromium.mjs";
 
 // These are WCAG's least ratios of contrast.
 const [forText, forShapes] = [4.5, 3];
@@ -101,4 +101,64 @@ async function choicesAndTodayShow(theme) {
   await tab.close();
 }
 
-await runChecks(["light", "dark"].map(theme => () => choicesAndTodayShow(theme)));
+// This names no control, so it covers whatever comes to be on the screen.
+async function faultsOn(tab) {
+  const chosen = await tab.run(() => {
+    const all = (document.querySelector("dialog") ?? document).querySelectorAll("[aria-pressed], [aria-current]");
+    return [...all].map((it, i) => {
+      it.id = `choice-${i}`;
+      const { x, y } = it.getBoundingClientRect();
+      return { selector: `#${it.id}`, label: it.textContent, x, y, is: (it.ariaPressed ?? it.ariaCurrent) === "true" };
+    });
+  });
+
+  // The mouse is left on the last that's chosen, as it is after a click.
+  const last = chosen.findLast(it => it.is) ?? { x: 0, y: 0 };
+  await tab.send("Input.dispatchMouseEvent", { type: "mouseMoved", x: last.x + 10, y: last.y + 10 });
+
+  // A tile is mostly its picture, so it's judged by what's behind its name.
+  const parts = chosen.map(it => `${it.selector} strong, ${it.selector}:not(:has(strong))`);
+  const { texts, boxes: [page, ...boxes] } = await look(tab, ["h2", ...parts]);
+  assert(texts.length > 20);
+  return [
+    ...texts.filter(it => contrast(it.ink, it.ground) < forText).map(it => `"${it.text}" can't be read`),
+    ...chosen
+      .filter((it, i) => it.is !== contrast(boxes[i].ground, page.ground) >= forShapes)
+      .map(it => `"${it.label}" ${it.is ? "doesn't stand" : "stands"} out`),
+  ];
+}
+
+async function everyScreenCanBeRead(theme) {
+  const tab = await openIn(theme);
+  const faults = new Set();
+
+  // A step is a button's words, or keys after a colon.
+  for (const steps of [
+    ["Sound", "Hint"],
+    ["Puzzles"],
+    ["1. First Pass", ":wrsf"],
+    ["Puzzles"],
+    ["1. First Pass", `:zwr${winningKeys}sf`],
+    ["Puzzles"],
+    ["1. First Pass", "Show me", ":f"],
+    ["Today", ":sf", "Puzzles"],
+    ["1. First Pass", "Today", `:ze${"d".repeat(10)}sf`],
+    ["Puzzles"],
+    ["1. First Pass", "Free play", ":sf", "Copy link"],
+    ["How to play"],
+  ]) {
+    for (const step of steps) {
+      await (step.startsWith(":") ? tab.press(step.slice(1)) : click(tab, step));
+      await tab.run(() => new Promise(requestAnimationFrame));
+    }
+
+    for (const fault of await faultsOn(tab)) faults.add(fault);
+  }
+
+  assert.deepEqual([...faults], [], `in ${theme} high contrast`);
+  await tab.close();
+}
+
+await runChecks(
+  [everyScreenCanBeRead, choicesAndTodayShow].flatMap(check => ["light", "dark"].map(it => () => check(it))),
+);
