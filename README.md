@@ -46,6 +46,9 @@ table, at least 300 pixels across, the picture, the tally, the advice with its b
 and Undo, Show me, the newest hint, and a win's medal and streak. The table stays put as the advice changes. The
 Gate and Aim sliders and the list of slides come below, and nothing scrolls sideways.
 
+In a light or dark high-contrast theme, every label can be read, even a disabled one. What's chosen or open
+has the theme's highlight, Today keeps its mark, and today's number in the calendar is underlined.
+
 ## Show me
 
 The twelve, the days and friends' links have **Show me** beside the picture, won or not. Free play
@@ -209,6 +212,8 @@ experimental model of a page. These are only tested:
   and test/pinching.mjs reads the zoom in Chromium's emulation of a phone.
 - What's drawn. Tests read back the needles, at rest and swinging, and the chains, rings, scuffs, magnet
   and wake. They read the SVG and not its pixels, so most of the styling is unchecked.
+- High contrast. test/high_contrast.mjs measures the pixels of each label and choice on twelve screens, in
+  Chromium's emulation of both themes.
 - That scuffs are white and turn gold, that the eight directions and three medals have their colors, and
   that notes start with Sound on and none with it off. A page test can't observe these, so
   test/colors_and_sound.mjs asks Chromium, and runs only with `--scripts`. Nobody has listened to the

@@ -33,7 +33,7 @@ async function look(tab, selectors = []) {
     await Promise.allSettled(ending.map(it => it.finished));
   });
 
-  const { data } = await tab.send("Page.captureScreenshot");
+  const { data } = await tab.send("Page.captureScreenshot", { optimizeForSpeed: true });
   return tab.run(async (png, selectors) => {
     const picture = await createImageBitmap(new Blob([Uint8Array.from(atob(png), it => it.charCodeAt(0))]));
     const pen = new OffscreenCanvas(picture.width, picture.height).getContext("2d", { willReadFrequently: true });
@@ -105,8 +105,8 @@ async function choicesAndTodayShow(theme) {
 async function faultsOn(tab) {
   const chosen = await tab.run(() => {
     const all = (document.querySelector("dialog") ?? document).querySelectorAll("[aria-pressed], [aria-current]");
-    return [...all].map((it, i) => {
-      it.id = `choice-${i}`;
+    return [...all].map(it => {
+      it.id = `choice-${crypto.randomUUID()}`;
       const { x, y } = it.getBoundingClientRect();
       return { selector: `#${it.id}`, label: it.textContent, x, y, is: (it.ariaPressed ?? it.ariaCurrent) === "true" };
     });
@@ -159,6 +159,5 @@ async function everyScreenCanBeRead(theme) {
   await tab.close();
 }
 
-await runChecks(
-  [everyScreenCanBeRead, choicesAndTodayShow].flatMap(check => ["light", "dark"].map(it => () => check(it))),
-);
+const inBothThemes = check => () => Promise.all(["light", "dark"].map(check));
+await runChecks([choicesAndTodayShow, everyScreenCanBeRead].map(inBothThemes));

@@ -13,6 +13,10 @@ h1 {
 /* Today has a dot until it's won. */
 .mark { position: absolute; top: calc(50% - 0.8rem); right: 0.2rem; width: 0.5rem; aspect-ratio: 1; border-radius: 50%; background: #ffc233 }
 
+@media (forced-colors: active) {
+  .mark { background: ButtonText }
+}
+
 main {
   display: grid;
   grid-template:

@@ -14,14 +14,22 @@ h3 { margin: 0 auto 0 0; color: var(--muted-foreground); font: italic 400 1rem v
   min-height: 2.75rem;
   padding: 0.125rem 0;
   border-radius: 6px;
-  background: rgb(255 255 255 / 0.04);
   text-align: center;
 }
 
-.day:disabled { background: none; opacity: 0.35 }
-.day:enabled:hover, .day[aria-current="true"] { background: rgb(217 181 108 / 0.18) }
-.today { box-shadow: inset 0 0 0 1px var(--brass) }
-.day small { color: var(--muted-foreground); font-size: 0.65rem; line-height: 1rem }
+.day small { font-size: 0.65rem; line-height: 1rem }
 .day :global(.medal) { display: block; margin-inline: 1px; padding: 0 }
+
+@media not (forced-colors: active) {
+  .day { background: rgb(255 255 255 / 0.04) }
+  .day:disabled { background: none; opacity: 0.35 }
+  .day:enabled:hover, .day[aria-current="true"] { background: rgb(217 181 108 / 0.18) }
+  .today { box-shadow: inset 0 0 0 1px var(--brass) }
+  .day small { color: var(--muted-foreground) }
+}
+
+@media (forced-colors: active) {
+  .today span { font-weight: 700; text-decoration: underline }
+}
 
 .streak { margin: 0; color: var(--brass); font: 400 1rem var(--font-heading) }

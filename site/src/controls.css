@@ -13,7 +13,10 @@ input { width: 100%; height: 1.75rem; min-height: 0 }
 .setting { font-size: 0.85rem; text-align: end; white-space: nowrap }
 .segmented { grid-column: span 2; display: flex; width: 100% }
 .segmented button { flex: 1 1 0 }
-.segmented [aria-pressed="true"] { background: rgb(217 181 108 / 0.22); color: var(--ivory) }
+
+@media not (forced-colors: active) {
+  .segmented [aria-pressed="true"] { background: rgb(217 181 108 / 0.22); color: var(--ivory) }
+}
 
 .actions { display: flex; flex-wrap: wrap; gap: 0.125rem 0.5rem }
 .actions :global(button) { min-height: 2.6rem }

@@ -18,12 +18,15 @@ h3 { margin: 0.5rem 0 0; color: var(--muted-foreground); font: italic 400 1rem v
   text-align: center;
 }
 
-.tile:hover, .tile[aria-current="true"] { background: rgb(217 181 108 / 0.12) }
 .tile strong { margin-top: 0.25rem; font: 400 1rem var(--font-heading); white-space: nowrap }
-.tile small { color: var(--muted-foreground) }
-.solved .standing { color: var(--brass) }
 .solved .standing::before { content: "★ " }
 .solved span { border-radius: 50%; box-shadow: 0 0 1.1rem rgb(255 194 51 / 0.55) }
+
+@media not (forced-colors: active) {
+  .tile:hover, .tile[aria-current="true"] { background: rgb(217 181 108 / 0.12) }
+  .tile small { color: var(--muted-foreground) }
+  .solved .standing { color: var(--brass) }
+}
 
 @media (width < 44rem) {
   .tiles { grid-template-columns: 1fr 1fr }
