@@ -1,8 +1,9 @@
 import test_tabs { BrowserTab, open_blank_tab, open_tab, wait }
 import ./player {
-  hints, line_up, notice, pick_level, play_out, slides_made, solve_first_puzzle, standings, tally,
-  title,
+  click_slowly, hints, line_up, notice, pick_level, play, play_out, slides_made, solve_first_puzzle,
+  standings, tally, title,
 }
+import ./slide { Slide }
 
 with test_tabs
 
@@ -120,6 +121,25 @@ test "on one puzzle, the latest change is kept, and looking on, settling or leav
   other.press("z")
   other.reload()
   expect shown(other) == "First Pass, 1 made, 20 of 59 match"
+}
+
+test "a hint in another tab leaves the saved slides alone, and never shortens the saved hints" {
+  set_time_limit(120s)
+  (tab, other) = (open_tab("/?day=2027-02-27"), open_tab("/?day=2027-02-27"))
+  play(tab, [Slide { gate: 6 }, Slide { gate: 3, aim: 2 }])
+  other.click("Hint")
+  expect shown(other) == "27 February 2027, 0 made, 11 of 59 match"
+  expect hints(other) == ["Hint: start from 1 o'clock"]
+  tab.reload()
+  expect shown(tab) == "27 February 2027, 2 made, 14 of 59 match" and hints(tab) == hints(other)
+
+  for it in [tab, tab, other] { click_slowly(it, "Hint") }
+  tab.reload()
+  expect slides_made(tab).size == 2 and hints(tab).size == 3 and hints(other).size == 2
+
+  play_out(other)
+  tab.reload()
+  expect shown(tab) == "27 February 2027, 1 made, 15 of 59 match"
 }
 
 test "a try that's started over keeps its hints, and earns no score" {
