@@ -72,7 +72,7 @@ fn name_of(place: Place) -> Text {
 
 fn Model.settle(edit self, edit played: Played) {
   played.game.advance(10_000)
-  if played.is_won() { _ = @kept.swap_remove(name_of(played.place)) }
+  if played.is_won() { @kept[name_of(played.place)] = bare(played.place) }
   if played.place is :level(index) and played.game.score() is some(score) {
     if not played.game.slides.is_empty() {
       @bests[index] = (max(score.matches, @bests.get(index)?.0 else 0), score.total)
@@ -142,8 +142,15 @@ fn Model.change(edit self, tab: BrowserTab, edit played: Played, change: Change,
     }
   }
 
+  // Only a slide, an undo or a win decides which slides are kept, unless this link wasn't kept.
+  var latest = played
+  if change == :hint and (played.place is :level(_) or @last_link == played.place) {
+    saved = @kept.get(name_of(played.place)) else bare(played.place)
+    latest = Played { ..saved, hints_taken: max(saved.hints_taken, played.hints_taken) }
+  }
+
   if change != :undo and played.place is :link(_) { @last_link = played.place }
-  @keep(played)
+  @keep(latest)
   if change is :right_slide | :wrong_slide {
     tab.click("Skip ahead")
     @settle(edit played)
@@ -241,4 +248,21 @@ test "wherever the player goes, a puzzle shows the try that they left on it, and
       none => "Not tried"
     }
   }
+}
+
+test "whatever another tab has done on a puzzle, a hint loses none of its saved slides or hints" {
+  set_time_limit(120s)
+  (place, address) = each((Place.level(0), "/"), (Place.link("rings-344"), "/?puzzle=rings-344"))
+  (tab, other) = (open_tab(address), open_tab(address))
+  var model = Model {}, played = bare(place), behind = bare(place)
+  model.change(other, edit behind, :wrong_slide, 1)
+  for change in [each(Change.wrong_slide, Change.hint), each(Change.all)] {
+    model.change(tab, edit played, change, 2)
+  }
+
+  model.change(other, edit behind, :hint, 1)
+  expect_shown(other, behind)
+  tab.reload()
+  if place is :level(_) { pick_level(tab, "1. First Pass") }
+  expect_shown(tab, model.arrive(place))
 }
