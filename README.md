@@ -124,8 +124,8 @@ A try is a puzzle's slides and the hints taken.
   first, what's left is a try again, hints and all.
 - An address with no link or day opens the one of the twelve that was last opened or played, in any tab. If
   that's solved, or there's none, it opens the first that's unsolved.
-- Tabs on one puzzle each go on showing their own try, and the latest change is the one that's kept.
-  A slide, an undo, a hint and a win are changes.
+- Tabs on one puzzle each go on showing their own try, and the latest slide, undo or win decides which is
+  kept. A hint leaves that puzzle's saved slides alone, and never shortens its saved hints.
 - A saved try that can't be read is ignored. If storage is full, the page says so, and keeps tries
   until it's reloaded.
 
@@ -150,6 +150,7 @@ counted in ticks, 60 to a second, and a showing is what Show me plays.
 | A puzzle's best score is its win, or else the score with the most matches. Recording a score changes no other puzzle's. Only a win makes a puzzle solved, and it stays so. | progress.stet |
 | A game that's resumed from a try has just the needles and score of one in which those slides were made by hand. | tries.stet, game.stet |
 | A saved try is resumed exactly when it was made for the same table and recorded slides. Otherwise the puzzle gets no slides or hints from it. | tries.stet |
+| The try to be saved after a hint has that puzzle's saved slides, and the longer of its saved hints and the tab's own. If that puzzle has none saved, it's the tab's own try. | tries.stet |
 | Each slide has a fixed number in a link, which reads back as that slide. | code.stet |
 | A slide wipes off one track of scuffs if one is left that has its gate, aim and pace, and no other. | scuffs.stet |
 | You're on course exactly while your slides are the first of the recorded ones, in order. Otherwise the advice blames the first that differs. It blames the spin or order exactly when a recorded slide that's still to come has that gate, aim and pace. | coaching.stet |

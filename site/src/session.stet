@@ -190,8 +190,15 @@ fn kept_try(from: Source, on_puzzle: Puzzle) -> Try {
 fn hints_kept(from: Source) -> Size { kept_try(from, @game.puzzle else return 0).hints_taken }
 
 // Only a change is saved, so a tab that merely opens or leaves a puzzle erases nothing.
-fn keep_try() {
-  replace_try(Try(@puzzle else return, slides: Slides(@slides), hints_taken: @hints_taken))
+fn keep_try() { replace_try(own_try(@puzzle else return)) }
+
+fn keep_hint() {
+  on_puzzle = @puzzle else return
+  replace_try(tries.after_hint(on_puzzle, own_try(on_puzzle), saved_tries.load(try_name(@source))))
+}
+
+fn own_try(on_puzzle: Puzzle) -> Try {
+  Try(on_puzzle, slides: Slides(@slides), hints_taken: @hints_taken)
 }
 
 // Hints count against a medal even after the try has lost them. Those of a try from before there
@@ -261,7 +268,7 @@ pub fn take_hint() {
   if not @has_hint { return }
 
   @hints_taken += 1
-  keep_try()
+  keep_hint()
 }
 
 pub fn line_up(slide: Slide) {

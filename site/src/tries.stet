@@ -33,6 +33,31 @@ pub fn resumed(puzzle: Puzzle, saved: Try?) -> Try {
   if saved is some(it) and it.is_on(puzzle) { it } else { Try(puzzle) }
 }
 
+// What's kept when a tab takes a hint. Its own try may be behind the one that another tab has
+// saved.
+pub fn after_hint(puzzle: Puzzle, own: Try, saved: Try?) -> Try {
+  require own.is_on(puzzle)
+
+  claim result.is_on(puzzle)
+  claim if saved is some(it) and it.is_on(puzzle) {
+    result.slides == it.slides and result.hints_taken == max(it.hints_taken, own.hints_taken)
+  } else {
+    result == own
+  }
+
+  // The puzzle next opens with every slide and hint that it would have had, and with the new hint.
+  spec before = resumed(puzzle, saved)
+  spec after = resumed(puzzle, result)
+  claim before.slides.is_empty() or after.slides == before.slides
+  claim after.hints_taken >= before.hints_taken and after.hints_taken >= own.hints_taken
+
+  if saved is some(it) and it.is_on(puzzle) {
+    Try { ..it, hints_taken: max(it.hints_taken, own.hints_taken) }
+  } else {
+    own
+  }
+}
+
 // However a game was played, its slides alone bring back its needles and its score.
 pub proof fn comes_back_as_played(played: Game, puzzle: Puzzle) {
   require identical(played.puzzle, some(puzzle)) and played.ticks_left == 0

@@ -110,7 +110,7 @@ test "on one puzzle, the latest change is kept, and looking on, settling or leav
   set_time_limit(120s)
   (tab, other) = (open_tab("/"), open_tab("/"))
   tab.click("Slide")
-  other.click("Hint")
+  for label in ["Hint", "Slide", "Undo"] { other.click(label) }
   tab.click("Skip ahead")
   pick_level(tab, "2. Millrace")
   pick_level(tab, "1. First Pass")
