@@ -322,7 +322,7 @@ test "a day that's reopened just after its tab was killed goes by when its slide
   wait(2s)
   later = open_tab("/?day=2027-03-01", browser: browser)
   expect award(later) == ["Gold", "Streak: 1 day"]
-  expect not later.stored_keys(:local).any(key => key.starts_with("winning/"))
+  expect later.stored(:local, "winning_slides") is none
 }
 
 test "a tab that's hidden leaves a slow slide to its own tab, and counts it only once it's seen"
@@ -364,7 +364,7 @@ test "a saved winning slide that can't be read is ignored" with test_tabs {
   )
 
   tab = open_blank_tab()
-  tab.store(:local, "winning/2027-03-01/1803888000000", text)
+  tab.store(:local, "winning_slides", "[{text}]")
   tab.visit("/")
   expect is_today_marked(tab) == is_marked
 }

@@ -1,6 +1,6 @@
 // A day's winning slide, from when it's made until its win is counted. That's when it has settled,
 // or when the player leaves it. A tab can be killed without warning, so the slide is saved at once,
-// under a key of its own that no other tab's try can replace.
+// apart from the try, which another tab may replace.
 import json { Json }
 import storage
 import time { Date }
@@ -8,7 +8,7 @@ import ./puzzle { max_slides }
 import ./saved_medals
 import ./today
 
-const prefix = "winning/"
+const storage_key = "winning_slides"
 
 // A slide takes a few frames longer than its ticks.
 const slack = 1s
@@ -18,15 +18,16 @@ data WinningSlide { name: Text, slide_count: Size, made_on: Date, due: Moment }
   where 0 < slide_count <= max_slides
 WinningSlide is Json { is_saved = true }
 
-fn WinningSlide.key(self) -> Text { "{prefix}{@name}/{@due.ms()}" }
-
 // The one that's playing out in this tab, which the browser may have refused to save.
 var playing: WinningSlide? = none
 
 fn saved() -> List<WinningSlide> {
-  Storage.keys(:local)
-    .filter(key => key.starts_with(prefix))
-    .filter_map(key => json.try_decode<WinningSlide>(try Storage.get(:local, key)))
+  json.try_decode<List<WinningSlide>>(Storage.get(:local, storage_key) else return []) else []
+}
+
+// If there's no room, the page warns of that as it saves the try or the medal.
+fn save(slides: [WinningSlide]) {
+  _ = Storage.set(:local, storage_key, if slides.is_empty() { none } else { json.encode(slides) })
 }
 
 pub fn begin(name: Str, slide_count: Size, lasts: Duration) {
@@ -37,12 +38,12 @@ pub fn begin(name: Str, slide_count: Size, lasts: Duration) {
     due: Clock.now() + lasts + slack,
   }
 
-  _ = Storage.set(:local, it.key(), json.encode(it))
+  save(saved() + [it])
   @playing = it
 }
 
 fn forget(it: WinningSlide) {
-  _ = Storage.set(:local, it.key(), none)
+  save(saved().filter(other => other != it))
   if @playing == it { @playing = none }
 }
 
@@ -71,8 +72,8 @@ task leave_with_the_page {
   }
 }
 
-// Until a slide is due, the player may be watching it in another tab, and may take it back. They may
-// be later too, unless they're looking at this one.
+// Until a slide is due, the player may be watching it in another tab, and may take it back. One that
+// was hidden for a while runs late, so a tab that's hidden itself counts nothing.
 action count_overdue() {
   restart if running
 
@@ -83,7 +84,7 @@ action count_overdue() {
   }
 }
 
-live other_tabs = storage.watch(prefix, on.outside_change: count_overdue())
+live other_tabs = storage.watch(storage_key, on.outside_change: count_overdue())
 
 task count_on_return {
   loop {
