@@ -17,6 +17,17 @@ It's written in Stet, whose pages are experimental. It has been tried only in Ch
 - **No picture changes from now on,** of a level or a link, so links and scores need no version. The fix
   that lets a magnet glide on after grazing a stud stands.
 - **A link may have a spare slide,** and so be won in fewer than it was made in.
+- **Watching before the first win makes the medal Bronze at best,** and all else under Show me stands.
+- **Only one friend's link is kept,** and a hint on another replaces it.
+- **Watching a link, or an earlier day with the same picture, costs the other puzzle nothing.**
+- **A medal that full storage refused may be lost,** as the page warns.
+- **Done on a won puzzle puts the focus on Next puzzle.**
+
+## What must always hold
+
+- A click or tap, single or double, never costs more than its note said.
+- A day that's first won by a slide made on its own date counts toward the streak, however you leave.
+- Zooming never makes a slide, and a hint never loses that puzzle's slides.
 
 ## How to play
 
@@ -62,9 +73,8 @@ doesn't. It's disabled while your own slide plays out.
 - The button reads **Done**, which at any moment puts back your slides, tally and lined-up slide, or your
   win. A reload, or opening anything else, ends the showing too. Picking the puzzle that's open doesn't.
 - Watching never wins, and changes no try, best score or kept link. Other tabs don't start showing.
-- **Watching before the first win makes the medal Bronze at best.** The ticket doesn't say what it costs,
-  but it gives whole slides as hints, so the rule under Medals applies. Otherwise anyone could watch, and
-  copy the slides for Gold.
+- Watching gives whole slides as hints, so before the first win it makes the medal Bronze at best.
+  Otherwise anyone could watch, and copy the slides for Gold.
 
 ## The days
 
@@ -93,7 +103,7 @@ opens from it, and shows its medal, or else any best score.
 - **A tab that's hidden or killed mid-slide has been left too,** but another tab can't tell that from one
   that's being watched. So any other tab that's in view counts the win a second after the slide should
   have settled. The ticket doesn't say whether switching tabs is leaving, and this way no streak is lost.
-- Wins that were saved under the old rule keep their dates, and a slide that was goes by when it's scored.
+- A saved win keeps its date. A slide that an older page saved has none, and goes by when it's scored.
 
 ## Medals
 
@@ -173,7 +183,8 @@ experimental model of a page. These are only tested:
 - Which days count toward the streak (those first won on their own dates), which count as won, and that the
   first day is 1 January 2027. The claims take all three from the code.
 - That a win gets the date of its slide, and is counted when that's left and not before. streak.tests
-  leaves in nine ways, on either side of midnight, and looks from other tabs.
+  leaves in nine ways, on either side of midnight, and looks from other tabs. Closing and crashing a real
+  tab were tried by hand. A browser that's killed before it has written its storage to disk loses the slide.
 - The physics: that needles swing smoothly after the magnet and form chains and whirls, that flips
   spread after it has left, and that studs bend the course. The proofs hold whatever the needles do.
 - That the magnet gets anywhere, since its claims only limit a course. A test follows all 3,024 courses
@@ -203,7 +214,8 @@ experimental model of a page. These are only tested:
   and the page says if the pace is wrong. It may have a slide to spare, or needles that haven't stopped.
 - That the page records a score under the right level, and none for a link or free play, and that it's
   saved, with other tabs open too. That each table keeps its pattern, and that tabs share it.
-- Saving and finding tries, and all else under "What's kept of a try". Two tabs take drawn walks through
+- Saving and finding tries, that Hint saves the try that's proved above, and all else under "What's kept of
+  a try". Two tabs take drawn walks through
   the page, and have to show what a model of games played by hand does.
 - Back and Forward, a link's text, which scuffs light up, the gestures, the keys, the hints and the
   advice's words.

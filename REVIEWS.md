@@ -84,3 +84,8 @@ Also tried in Chromium, where the first review didn't look, with nothing wrong:
   a slider, and a win behind a dialog.
 
 There's nothing new for the owner to decide. The six cases above are still open.
+
+## Since those reviews
+
+Both bugs are fixed, and so are the first review's cases 1 to 3. The owner has let the rest stand, along with
+the link in case 3, as README.md says.
