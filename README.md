@@ -160,7 +160,7 @@ counted in ticks, 60 to a second, and a showing is what Show me plays.
 | A puzzle's best score is its win, or else the score with the most matches. Recording a score changes no other puzzle's. Only a win makes a puzzle solved, and it stays so. | progress.stet |
 | A game that's resumed from a try has just the needles and score of one in which those slides were made by hand. | tries.stet, game.stet |
 | A saved try is resumed exactly when it was made for the same table and recorded slides. Otherwise the puzzle gets no slides or hints from it. | tries.stet |
-| The try to be saved after a hint has that puzzle's saved slides, and the longer of its saved hints and the tab's own. If that puzzle has none saved, it's the tab's own try. | tries.stet |
+| The try to be saved after a hint has that puzzle's saved slides, and the longer of its saved hints and the tab's own. If that puzzle has no saved try, it's the tab's own try. | tries.stet |
 | Each slide has a fixed number in a link, which reads back as that slide. | code.stet |
 | A slide wipes off one track of scuffs if one is left that has its gate, aim and pace, and no other. | scuffs.stet |
 | You're on course exactly while your slides are the first of the recorded ones, in order. Otherwise the advice blames the first that differs. It blames the spin or order exactly when a recorded slide that's still to come has that gate, aim and pace. | coaching.stet |
@@ -215,12 +215,13 @@ experimental model of a page. These are only tested:
 - That the page records a score under the right level, and none for a link or free play, and that it's
   saved, with other tabs open too. That each table keeps its pattern, and that tabs share it.
 - Saving and finding tries, that Hint saves the try that's proved above, and all else under "What's kept of
-  a try". Two tabs take drawn walks through
-  the page, and have to show what a model of games played by hand does.
+  a try". Two tabs take drawn walks through the page, and have to show what a model of games played by
+  hand does.
 - Back and Forward, a link's text, which scuffs light up, the gestures, the keys, the hints and the
   advice's words.
 - That it fits those three phones with every advice, hint and medal and while showing, and that a double click or tap
-  doesn't fall through a dialog, or cost more on any button than its note said. These run in Chromium, and no real phone has been tried.
+  doesn't fall through a dialog, or cost more on any button than its note said. These run in Chromium,
+  and no real phone has been tried.
 - That a pinch zooms, and changes nothing in the game. gesture.tests draws touches of two and three fingers,
   and test/pinching.mjs reads the zoom in Chromium's emulation of a phone.
 - What's drawn. Tests read back the needles, at rest and swinging, and the chains, rings, scuffs, magnet

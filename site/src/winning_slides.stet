@@ -16,6 +16,7 @@ const slack = 1s
 // If it's still saved at `due`, its tab has been hidden or killed.
 data WinningSlide { name: Text, slide_count: Size, made_on: Date, due: Moment }
   where 0 < slide_count <= max_slides
+
 WinningSlide is Json { is_saved = true }
 
 // The one that's playing out in this tab, which the browser may have refused to save.
@@ -62,7 +63,11 @@ pub fn count_win(name: Str, slide_count: Size) {
 
   // This comes first, since it makes room for the win if storage is full.
   for it in slides { forget(it) }
-  saved_medals.note_win(name, slide_count, slides.map(it => it.made_on).min() else today.read_clock())
+  saved_medals.note_win(
+    name,
+    slide_count,
+    slides.map(it => it.made_on).min() else today.read_clock(),
+  )
 }
 
 task leave_with_the_page {
@@ -72,8 +77,8 @@ task leave_with_the_page {
   }
 }
 
-// Until a slide is due, the player may be watching it in another tab, and may take it back. One that
-// was hidden for a while runs late, so a tab that's hidden itself counts nothing.
+// Until a slide is due, the player may be watching it in another tab, and may take it back. One
+// that was hidden for a while runs late, so a tab that's hidden itself counts nothing.
 action count_overdue() {
   restart if running
 
