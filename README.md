@@ -100,9 +100,8 @@ opens from it, and shows its medal, or else any best score.
 - If you stay with a slide, nothing is judged until it settles, and one that's taken back sooner wins
   nothing. If you leave a day's winning slide, by opening anything else, reloading or closing the tab, the
   win counts at once in Today, the calendar and the streak. The day still shows it when it's reopened.
-- **A tab that's hidden or killed mid-slide has been left too,** but another tab can't tell that from one
-  that's being watched. So any other tab that's in view counts the win a second after the slide should
-  have settled. The ticket doesn't say whether switching tabs is leaving, and this way no streak is lost.
+- Switching tabs in the middle of a slide is leaving it too, and so is a crash. Any other tab that's in view
+  then counts the win a second after the slide should have settled, and an Undo after that is too late.
 - A saved win keeps its date. A slide that an older page saved has none, and goes by when it's scored.
 
 ## Medals
