@@ -1,8 +1,8 @@
 import test_tabs { BrowserTab, css, open_blank_tab, open_tab, wait }
 import ./medals { Medal, medal_for }
 import ./player {
-  award, gate_and_aim, hint_cost, hints, notice, pace_and_spin, showing_cost, slides_made,
-  solve_first_puzzle, tally,
+  award, first_pass_answer, gate_and_aim, hint_cost, hints, keys_to, notice, pace_and_spin,
+  press_keys, showing_cost, slides_made, solve_first_puzzle, tally,
 }
 
 with test_tabs
@@ -167,7 +167,7 @@ test "whichever button is pressed twice, the medal is what its note said, or els
     for key in tab.stored_keys(:local) { tab.store(:local, key, none) }
     tab.visit(address)
     for _ in 0..hint_count { tab.press_in("Hint", "enter") }
-    for key in keys.chars { tab.press("{key}") }
+    press_keys(tab, keys)
 
     box = tab.bounding_boxes(css("button:enabled")).get(i) else break
     notes = [("Hint", hint_cost(tab)), ("Show me", showing_cost(tab))]
@@ -203,7 +203,7 @@ test "a double click or tap on Done leaves the focus on Next puzzle, as a single
   set_time_limit(120s)
   device = open_device(each(false, true))
   tab = device.tab
-  for key in "eaaasf".chars { tab.press("{key}") }
+  press_keys(tab, keys_to(first_pass_answer) + "sf")
   device.press("Show me")
   wait(1s)
   device.press("Done", again_after: [150ms])

@@ -1,6 +1,6 @@
 import test_tabs { css, open_tab, wait }
 import ./player {
-  gate_and_aim, hints, line_up, notice, pace_and_spin, pick_level, play_out, slides_made,
+  gate_and_aim, hints, line_up, notice, pace_and_spin, pick_level, play, play_out, slides_made,
   solve_first_puzzle, standings, tally, title,
 }
 
@@ -11,11 +11,7 @@ test "every level can be won with the page's controls, and leads to the next" {
   tab = open_tab("/")
   for index, level in levels {
     expect title(tab) == level.title
-    for it in level.recording {
-      line_up(tab, it.gate, it.aim, pace: it.pace.label, spin: it.spin.label)
-      play_out(tab)
-    }
-
+    play(tab, level.recording)
     expect notice(tab).starts_with("Every needle matches, in {index / 4 + 1} slide")
     if index < 11 { tab.click("Next puzzle") }
   }
@@ -100,11 +96,7 @@ test "the next puzzle is the one that follows, and after the last it's one that 
   (index, next) = each((1, "Stir the Hive"), (11, "First Pass"))
   tab = open_tab("/")
   pick_level(tab, "{index + 1}. {levels[index].title}")
-  for it in levels[index].recording {
-    line_up(tab, it.gate, it.aim, pace: it.pace.label, spin: it.spin.label)
-    play_out(tab)
-  }
-
+  play(tab, levels[index].recording)
   tab.click("Next puzzle")
   expect title(tab) == next and gate_and_aim(tab) == ["6 o'clock", "straight"]
 }

@@ -5,7 +5,8 @@ import ./compass { reading }
 import ./needles { swing }
 import ./player {
   award, click_slowly, gate_and_aim, hints, line_up, needles_drawn, notice, pace_and_spin,
-  pick_level, play_out, points_drawn, slides_made, solve_first_puzzle, standings, tally, title,
+  pick_level, play_out, points_drawn, press_keys, slides_made, solve_first_puzzle, standings, tally,
+  title,
 }
 import ./slide { Slide }
 
@@ -114,7 +115,7 @@ test "nothing that the player does disturbs a showing, and Done or a reload puts
 
   tab.click("Show me")
   tab.click("Skip ahead")
-  for key in ["s", "z", "q", "r", "e", "e", "a", "w"] { tab.press(key) }
+  press_keys(tab, "szqreeaw")
   for from in [(-5.35, 0.0), (0.0, 0.0)] {
     tab.point_at(css(".tabletop"), from.0, from.1)
     tab.pointer_down()
@@ -147,7 +148,7 @@ test "at the end of a showing, the keys still do nothing" {
   tab = open_tab("/")
   play_out(tab)
   tab.click("Show me")
-  for key in ["f", "f", "e", "z", "s"] { tab.press(key) }
+  press_keys(tab, "ffezs")
   expect notice(tab) == the_end
   for control in ["Gate", "Slide", "Undo", "Start over", "Hint"] { expect tab.is_disabled(control) }
   click_slowly(tab, "Done")

@@ -1,6 +1,9 @@
 import test_tabs { BoundingBox, BrowserTab, css, open_blank_tab, wait }
 import ./days
-import ./player { award, clock_on, date_of, heading, hint_cost, line_up, notice, play_out, tally }
+import ./player {
+  award, clock_on, date_of, first_pass_answer, heading, hint_cost, keys_to, line_up, notice,
+  play_out, press_keys, tally,
+}
 import ./slide { Slide }
 import ./wording { gate_text, slide_text }
 
@@ -19,22 +22,10 @@ fn open_phone(address: Str, size: (Int, Int), has_touch: Bool) -> Phone {
   Phone { tab, width: F64(size.0), height: F64(size.1), table: tab.bounding_box(css(".tabletop")) }
 }
 
-// Keys scroll nothing, as a click on a control that's out of view would.
-fn Phone.press(self, letters: Str) {
-  for letter in letters.chars { @tab.press("{letter}") }
-}
-
 // Hint, Show me and Done would take a quicker tap for the second half of a double one.
 fn Phone.tap_slowly(self, label: Str) {
   wait(600ms)
   @tab.tap(label)
-}
-
-fn keys_between(plan: Slide, next: Slide) -> Text {
-  "e".repeat((next.gate - plan.gate + 12) % 12)
-    + (if next.aim < plan.aim { "a" } else { "d" }).repeat((next.aim - plan.aim).abs())
-    + (if next.pace == plan.pace { "" } else { "w" })
-    + (if next.spin == plan.spin { "" } else { "r" })
 }
 
 fn Phone.expect_all_in_view(self) {
@@ -75,34 +66,42 @@ test "on a phone, all that a puzzle needs is in view, from before a miss until a
   phone = open_phone("/", each(phones), each(false, true))
   phone.expect_all_in_view()
 
-  phone.press("s")
+  press_keys(phone.tab, "s")
   while notice(phone.tab) != "The needles are settling." { wait(1s) }
   phone.expect_all_in_view()
 
-  phone.press("f")
+  press_keys(phone.tab, "f")
   expect tally(phone.tab) == "20 of 59 match"
   phone.expect_all_in_view()
 
-  phone.press("zeaaasf")
+  press_keys(phone.tab, "z" + keys_to(first_pass_answer) + "sf")
   expect phone.tab.is_visible("Next puzzle")
   phone.expect_all_in_view()
 }
 
 // Each is an address, and then the keys that lead to each advice in turn.
 const tours: List<(Text, List<(Text, Text)>)> = [
-  ("/", [("eaaaw", "That follows part"), ("wrsf", "That was the right course")]),
+  (
+    "/",
+    [
+      ("eaaaw", "That follows part"),         // The answer's gate and aim, but brisk.
+      ("wrsf", "That was the right course"),  // Gentle again, but with the wrong spin.
+    ],
+  ),
+
+  // It was made straight from 9 o'clock, gently, and this is brisk.
   ("/?puzzle=rings-512", [("eeew", "That course fits the scuffs, but")]),
   (
     "/?puzzle=rings-344-579",
     [
       ("", "Match the picture"),
-      ("qqqaaa", "That course fits the scuffs."),
+      ("qqqaaa", "That course fits the scuffs."),  // The first slide is 3 o'clock, 15° left.
       ("s", "The magnet is on the glass"),
       ("fq", "So far"),
-      ("qdddddwsf", "Slide 2 followed a track"),
-      ("zwsf", "Slide 2 wasn't one"),
+      ("qdddddwsf", "Slide 2 followed a track"),  // The second, but with the wrong spin.
+      ("zwsf", "Slide 2 wasn't one"),             // Now its pace is wrong too.
       ("sf", "That's all three"),
-      ("zzwrsf", "Every needle matches"),
+      ("zzwrsf", "Every needle matches"),  // Both are put right.
     ],
   ),
 ]
@@ -113,7 +112,7 @@ test "whatever the advice, nothing is covered or out of view, and the table stay
   phone = open_phone(address, each(phones), true)
   phone.tab.tap("Hint")
   for (letters, advice) in steps {
-    phone.press(letters)
+    press_keys(phone.tab, letters)
     expect notice(phone.tab).starts_with(advice)
     phone.expect_all_in_view()
   }
@@ -154,12 +153,12 @@ test "on a phone, a day stays in view with each hint as it's taken, and then its
       phone.expect_all_in_view()
     }
 
-    for letters in [keys_between(Slide { gate: 6 }, first), "s", "f", keys_between(first, second)] {
-      phone.press(letters)
+    for letters in [keys_to(first), "s", "f", keys_to(second, from: first)] {
+      press_keys(tab, letters)
       phone.expect_all_in_view()
     }
 
-    phone.press("sf")
+    press_keys(tab, "sf")
     expect award(tab) == ["Bronze", "Streak: 1 day"] and tab.is_visible("Next puzzle")
     phone.expect_all_in_view()
 
@@ -190,7 +189,7 @@ test "on a phone, Show me and Done are in view with all the rest, and the table 
 
   var plan = Slide { gate: 6 }
   for next in days.puzzle_for(date_of("2027-02-27")).recording {
-    phone.press(keys_between(plan, next) + "sf")
+    press_keys(tab, keys_to(next, from: plan) + "sf")
     plan = next
   }
 

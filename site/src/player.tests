@@ -8,6 +8,9 @@ import ./slide { Slide }
 import ./svg
 import ./vector { Vector }
 
+// This wins First Pass: 7 o'clock, 15° left, gentle and clockwise.
+pub const first_pass_answer = Slide { gate: 7, aim: -3 }
+
 pub fn line_up(
   tab: BrowserTab,
   gate: Int,
@@ -19,6 +22,24 @@ pub fn line_up(
   tab.type("Aim", "{aim}")
   tab.click(pace)
   tab.click(spin)
+}
+
+pub fn line_up_slide(tab: BrowserTab, it: Slide) {
+  line_up(tab, it.gate, it.aim, pace: it.pace.label, spin: it.spin.label)
+}
+
+// Q and E change the gate, A and D the aim, W the pace and R the spin. S slides, F skips ahead and
+// Z undoes. Keys scroll nothing, as a click on a control that's out of view would.
+pub fn press_keys(tab: BrowserTab, letters: Str) {
+  for letter in letters.chars { tab.press("{letter}") }
+}
+
+// The keys that line up a slide. A puzzle opens with 6 o'clock lined up.
+pub fn keys_to(next: Slide, from: Slide = Slide { gate: 6 }) -> Text {
+  "e".repeat((next.gate - from.gate + 12) % 12)
+    + (if next.aim < from.aim { "a" } else { "d" }).repeat((next.aim - from.aim).abs())
+    + (if next.pace == from.pace { "" } else { "w" })
+    + (if next.spin == from.spin { "" } else { "r" })
 }
 
 // Hint, Show me and Done would take a quicker click for the second half of a double one.
@@ -33,14 +54,11 @@ pub fn play_out(tab: BrowserTab) {
   tab.click("Skip ahead")
 }
 
-pub fn solve_first_puzzle(tab: BrowserTab) {
-  line_up(tab, 7, -3)
-  play_out(tab)
-}
+pub fn solve_first_puzzle(tab: BrowserTab) { play(tab, [first_pass_answer]) }
 
 pub fn play(tab: BrowserTab, slides: [Slide]) {
   for it in slides {
-    line_up(tab, it.gate, it.aim, pace: it.pace.label, spin: it.spin.label)
+    line_up_slide(tab, it)
     play_out(tab)
   }
 }

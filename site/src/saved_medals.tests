@@ -1,7 +1,7 @@
 import test_tabs { BrowserTab, css, open_blank_tab, open_tab }
 import ./player {
-  award, click_slowly, hint_cost, hints, pick_level, play, play_out, showing_cost, solve_day,
-  solve_first_puzzle, standings, tally,
+  award, click_slowly, first_pass_answer, hint_cost, hints, keys_to, pick_level, play, play_out,
+  press_keys, showing_cost, solve_day, solve_first_puzzle, standings, tally,
 }
 import ./slide { Slide }
 
@@ -86,7 +86,7 @@ test "the same hint in two tabs counts once, and one that's taken during the win
   (count, medal) = each((1, "Silver"), (2, "Bronze"))
   (tab, other) = (open_tab("/"), open_tab("/"))
   take_hints(tab, 1)
-  for key in ["e", "a", "a", "a", "s"] { tab.press(key) }
+  press_keys(tab, keys_to(first_pass_answer) + "s")
   take_hints(other, count)
   tab.click("Skip ahead")
   expect award(tab) == [medal]

@@ -1,5 +1,5 @@
 import test_tabs { BrowserTab, open_tab, wait }
-import ./player { gate_and_aim, notice, points_drawn }
+import ./player { gate_and_aim, notice, points_drawn, press_keys }
 
 with test_tabs
 
@@ -43,6 +43,6 @@ test "skipping ahead with no slide to skip earns no score" {
 
 test "the settings can't be changed while a slide plays out" {
   tab = open_tab("/")
-  for key in ["s", "e", "f", "d"] { tab.press(key) }
+  press_keys(tab, "sefd")
   expect gate_and_aim(tab) == ["6 o'clock", "5° right"]
 }

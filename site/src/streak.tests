@@ -1,8 +1,8 @@
 import test_tabs { BrowserTab, css, open_blank_tab, open_tab, wait }
 import ./catalog
 import ./player {
-  award, click_slowly, clock_on, date_of, heading, line_up, pick_level, play, slides_made,
-  solve_day, tally, title,
+  award, click_slowly, clock_on, date_of, heading, line_up, line_up_slide, pick_level, play,
+  slides_made, solve_day, tally, title,
 }
 
 // Each win is a day, and the date on which it was won.
@@ -103,7 +103,7 @@ test "a win goes by the local date when its slide was made, and not when it's sc
   tab.set_time_zone("Asia/Kolkata")
   tab.visit("/?day=2027-03-01")
   it = days.puzzle_for(date_of("2027-03-01")).recording[0]
-  line_up(tab, it.gate, it.aim, pace: it.pace.label, spin: it.spin.label)
+  line_up_slide(tab, it)
 
   // Midnight there is at 18:30 UTC.
   wait(9h + 29m + delay)

@@ -6,8 +6,8 @@ import ./catalog { levels, puzzles }
 import ./code
 import ./game { Game }
 import ./player {
-  award, click_slowly, hint_cost, hints, line_up, pick_level, showing_cost, slides_made, standings,
-  tally, title,
+  award, click_slowly, hint_cost, hints, line_up_slide, pick_level, press_keys, showing_cost,
+  slides_made, standings, tally, title,
 }
 import ./slide { Slide }
 import ./svg
@@ -123,7 +123,7 @@ fn Model.change(edit self, tab: BrowserTab, edit played: Played, change: Change,
     }
     :watch => {
       click_slowly(tab, "Show me")
-      for key in ["f", "z", "s"] { tab.press(key) }
+      press_keys(tab, "fzs")
       played.is_watching = true
       if played.place is :level(index) {
         @told.get_or_insert(index, []).extend(recording.map(slide_text))
@@ -136,7 +136,7 @@ fn Model.change(edit self, tab: BrowserTab, edit played: Played, change: Change,
       if played.is_won() or made == 3 { return }
       wrong = Slide { gate }
       it = if change == :wrong_slide { wrong } else { recording.get(made) else wrong }
-      line_up(tab, it.gate, it.aim, pace: it.pace.label, spin: it.spin.label)
+      line_up_slide(tab, it)
       tab.click("Slide")
       played.game.slide(it)
     }
