@@ -1,13 +1,12 @@
 import test_tabs { BrowserTab, css, open_blank_tab, open_tab, wait }
 import ./player {
-  clock_on, heading, line_up, pick_level, play_out, slides_made, solve_day, tally, title,
+  calendar_shown, clock_on, heading, line_up, pick_level, play_out, slides_made, solve_day, tally,
+  title,
 }
 
 with test_tabs
 
 fn month_shown(tab: BrowserTab) -> Text { tab.texts(css(".calendar h3")).join("") }
-
-fn streak_shown(tab: BrowserTab) -> Text { tab.texts(css(".streak")).join("") }
 
 fn days_open(tab: BrowserTab) -> Int { tab.count(css(".day:not([disabled])")) }
 
@@ -15,7 +14,7 @@ test "the calendar turns from this month back to January 2027, and opens only th
   set_time_limit(120s)
   tab = open_tab("/")
   tab.click("Puzzles")
-  expect month_shown(tab) == "March 2027" and streak_shown(tab) == "Streak: 0 days"
+  expect month_shown(tab) == "March 2027" and calendar_shown(tab) == ["Streak: 0 days"]
   expect tab.count(css(".day")) == 31 and days_open(tab) == 1 and tab.is_disabled("Next month")
   tab.click("Previous month")
   expect month_shown(tab) == "February 2027" and tab.count(css(".day")) == 28
@@ -81,14 +80,14 @@ test "an open calendar shows another tab's medal, and moves on at midnight into 
     tab.click("Puzzles")
     other.click("Hint")
     solve_day(other)
-    expect tab.texts(css(".day small")) == ["Silver"] and tab.is_enabled("31 December 2027, Silver")
-    expect streak_shown(tab) == "Streak: 1 day"
+    expect calendar_shown(tab) == ["Streak: 1 day", "Silver"]
+    expect tab.is_enabled("31 December 2027, Silver")
 
     wait(15h)
     expect month_shown(tab) == "January 2028" and days_open(tab) == 1
-    expect streak_shown(tab) == "Streak: 1 day" and tab.texts(css(".day small")).is_empty()
+    expect calendar_shown(tab) == ["Streak: 1 day"]
     wait(24h)
-    expect days_open(tab) == 2 and streak_shown(tab) == "Streak: 0 days"
+    expect days_open(tab) == 2 and calendar_shown(tab) == ["Streak: 0 days"]
   }
 }
 

@@ -1,6 +1,7 @@
 import test_tabs { css, open_tab }
 import ./player {
-  click_slowly, gate_and_aim, line_up, notice, pick_level, play_out, points_drawn, tally,
+  click_slowly, gate_and_aim, line_up, notice, pick_level, play_out, points_drawn, take_hints,
+  tally,
 }
 
 with test_tabs
@@ -59,7 +60,7 @@ test "hints give the gates and then the slides, and belong to their own puzzle" 
 
   pick_level(tab, "8. Two Comets")
   expect tab.count(css(".hint")) == 0
-  for _ in 0..3 { click_slowly(tab, "Hint") }
+  take_hints(tab, 3)
   expect tab.texts(css(".hint"))
     == ["Hint: 3 o'clock, 15° left, gentle, counterclockwise", "Hint: start from 9 o'clock"]
 

@@ -2,8 +2,8 @@ import ./board { Board, Layout }
 import ./catalog
 import ./compass { Direction, reading }
 import ./needles { settle }
-import ./pictures { every_slide }
 import ./scuffs { Track }
+import ./slide { every_slide }
 
 fn day_after(count: Int) -> Date { first_day.plus_days(count) else panic("that's too late") }
 

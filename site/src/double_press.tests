@@ -1,8 +1,8 @@
-import test_tabs { BrowserTab, css, open_blank_tab, open_tab, wait }
+import test_tabs { BrowserTab, css, open_tab, wait }
 import ./medals { Medal, medal_for }
 import ./player {
-  award, first_pass_answer, gate_and_aim, hint_cost, hints, keys_to, notice, pace_and_spin,
-  press_keys, showing_cost, slides_made, solve_first_puzzle, tally,
+  Device, award, first_pass_answer, gate_and_aim, hint_cost, hints, keys_to, notice, open_on,
+  pace_and_spin, press_keys, showing_cost, slides_made, solve_first_puzzle, tally,
 }
 
 with test_tabs
@@ -95,43 +95,34 @@ test "a double click on a day that lies over the table opens it, and doesn't aim
   expect tab.address() == "/?day=2027-02-22" and gate_and_aim(tab) == ["6 o'clock", "straight"]
 }
 
-data Device { tab: BrowserTab, is_phone: Bool }
-
-fn open_device(is_phone: Bool) -> Device {
-  tab = open_blank_tab()
-  if is_phone {
-    tab.add_touch_screen()
-    tab.resize(390, 664)
-  }
-
-  tab.visit("/")
-  tab.set_frame_rate(4)
-  Device { tab, is_phone }
-}
+const devices = [
+  Device { width: 1280, height: 800, pointer: :mouse },
+  Device { width: 390, height: 664, pointer: :finger },
+]
 
 // Presses a control, and then the same spot after each pause, whatever has come to be there.
-fn Device.press(self, target: Str, again_after: [Duration] = []) {
-  (x, y) = point_on(@tab, target)
-  @press_at(x, y, again_after)
+fn press(tab: BrowserTab, device: Device, target: Str, again_after: [Duration] = []) {
+  (x, y) = point_on(tab, target)
+  press_at(tab, device, x, y, again_after)
 }
 
-fn Device.press_at(self, x: F64, y: F64, again_after: [Duration]) {
+fn press_at(tab: BrowserTab, device: Device, x: F64, y: F64, again_after: [Duration]) {
   for pause in [0ms] + again_after {
     wait(pause)
-    if @is_phone { tap_at(@tab, x, y) } else { click_at(@tab, x, y) }
+    if device.pointer == :finger { tap_at(tab, x, y) } else { click_at(tab, x, y) }
   }
 }
 
 test "a double click or tap on Hint takes one hint, and two that are a second apart take two" {
   set_time_limit(120s)
-  device = open_device(each(false, true))
-  tab = device.tab
+  device = each(devices)
+  tab = open_on(device, "/")
   (pause, hint, cost, medal) = each(
     (150ms, "Hint: start from 7 o'clock", "Next hint: Bronze at best", "Silver"),
     (1s, "Hint: 7 o'clock, 15° left, gentle, clockwise", "", "Bronze"),
   )
 
-  device.press("Hint", again_after: [pause])
+  press(tab, device, "Hint", again_after: [pause])
   expect hints(tab) == [hint] and hint_cost(tab) == cost
   solve_first_puzzle(tab)
   expect award(tab) == [medal]
@@ -139,12 +130,12 @@ test "a double click or tap on Hint takes one hint, and two that are a second ap
 
 test "a double click or tap on Show me starts a showing, and one on Done ends it" {
   set_time_limit(120s)
-  device = open_device(each(false, true))
-  tab = device.tab
-  device.press("Show me", again_after: [150ms])
+  device = each(devices)
+  tab = open_on(device, "/")
+  press(tab, device, "Show me", again_after: [150ms])
   expect notice(tab) == "Showing 1 of 1: 7 o'clock, 15° left, gentle, clockwise"
   wait(1s)
-  device.press("Done", again_after: [150ms])
+  press(tab, device, "Done", again_after: [150ms])
   expect tally(tab) == "19 of 59 match" and tab.texts(css(".show-me button")) == ["Show me"]
 }
 
@@ -156,8 +147,8 @@ fn medal_to_come(tab: BrowserTab, slide_count: Size) -> Medal {
 
 test "whichever button is pressed twice, the medal is what its note said, or else what it was" {
   set_time_limit(5m)
-  device = open_device(each(false, true))
-  tab = device.tab
+  device = each(devices)
+  tab = open_on(device, "/")
 
   // In each of these, one hint too many would lower the medal.
   (address, slide_count, hint_count, keys) =
@@ -174,20 +165,20 @@ test "whichever button is pressed twice, the medal is what its note said, or els
     note = notes.first_where(it => tab.bounding_box(it.0) == box)?.1 else ""
     promised = Medal.all.first_where(medal => note.contains(medal.label))
       else medal_to_come(tab, slide_count)
-    device.press_at(box.x + box.width / 2.0, box.y + box.height / 2.0, [150ms])
+    press_at(tab, device, box.x + box.width / 2.0, box.y + box.height / 2.0, [150ms])
     expect (note, medal_to_come(tab, slide_count)) == (note, promised)
   }
 }
 
 test "a click or tap counts once it's half a second since the last that did, and a key always does" {
   set_time_limit(120s)
-  device = open_device(each(false, true))
-  tab = device.tab
+  device = each(devices)
+  tab = open_on(device, "/")
   tab.visit("/?day=2027-02-27")
-  device.press("Hint", again_after: [450ms])
+  press(tab, device, "Hint", again_after: [450ms])
   expect hints(tab).size == 1
   wait(100ms)
-  device.press("Hint")
+  press(tab, device, "Hint")
   expect hints(tab).size == 2
   tab.press("enter")
   expect hints(tab).size == 3
@@ -195,17 +186,17 @@ test "a click or tap counts once it's half a second since the last that did, and
   // Neither a key nor a press on another button is a first half.
   tab.press_in("Show me", "space")
   tab.press("enter")
-  device.press("Show me")
+  press(tab, device, "Show me")
   expect tab.is_visible("Done")
 }
 
 test "a double click or tap on Done leaves the focus on Next puzzle, as a single one does" {
   set_time_limit(120s)
-  device = open_device(each(false, true))
-  tab = device.tab
+  device = each(devices)
+  tab = open_on(device, "/")
   press_keys(tab, keys_to(first_pass_answer) + "sf")
-  device.press("Show me")
+  press(tab, device, "Show me")
   wait(1s)
-  device.press("Done", again_after: [150ms])
+  press(tab, device, "Done", again_after: [150ms])
   expect tab.is_focused("Next puzzle")
 }

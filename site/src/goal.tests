@@ -4,9 +4,9 @@ import ./board { Board }
 import ./compass { reading }
 import ./needles { swing }
 import ./player {
-  award, click_slowly, gate_and_aim, hints, line_up, needles_drawn, notice, pace_and_spin,
-  pick_level, play_out, points_drawn, press_keys, slides_made, solve_first_puzzle, standings, tally,
-  title,
+  award, calendar_shown, click_slowly, gate_and_aim, hints, is_today_marked, line_up, needles_drawn,
+  notice, pace_and_spin, pick_level, play_out, points_drawn, press_keys, slides_made,
+  solve_first_puzzle, standings, tally, title,
 }
 import ./slide { Slide }
 
@@ -166,10 +166,10 @@ test "watching a day to the end doesn't win it, or change its best score" {
   tab.click("Done")
   expect tally(tab) == "32 of 50 match"
   expect slides_made(tab) == ["6 o'clock, straight, gentle, clockwise"]
-  expect tab.attribute("Today", "aria-description") == "Not won yet"
+  expect is_today_marked(tab)
   tab.click("Puzzles")
   expect tab.is_enabled("1 March 2027, best: 32 of 50")
-  expect tab.texts(css(".day small, .streak")) == ["Streak: 0 days", "32 of 50"]
+  expect calendar_shown(tab) == ["Streak: 0 days", "32 of 50"]
 }
 
 test "opening anything else ends a showing, and the link that's kept stays kept" {

@@ -1,31 +1,32 @@
-import test_tabs { BoundingBox, BrowserTab, css, open_blank_tab, wait }
+import test_tabs { BoundingBox, BrowserTab, css, wait }
 import ./days
 import ./player {
-  award, clock_on, date_of, first_pass_answer, heading, hint_cost, keys_to, line_up, notice,
-  play_out, press_keys, tally,
+  Device, Pointer, award, click_slowly, clock_on, date_of, first_pass_answer, heading, hint_cost,
+  keys_to, line_up, notice, open_on, play_out, press_keys, take_hints, tally,
 }
 import ./slide { Slide }
 import ./wording { gate_text, slide_text }
 
 with test_tabs
 
-const phones = [(390, 664), (390, 800), (844, 390)]
+const phones = [
+  Device { width: 390, height: 664, pointer: :finger },
+  Device { width: 390, height: 800, pointer: :finger },
+  Device { width: 844, height: 390, pointer: :finger },
+]
 
-data Phone { tab: BrowserTab, width: F64, height: F64, table: BoundingBox }
+// These needn't show everything at once.
+const small_phones = [
+  Device { width: 320, height: 568, pointer: :finger },
+  Device { width: 667, height: 375, pointer: :finger },
+]
 
-fn open_phone(address: Str, size: (Int, Int), has_touch: Bool) -> Phone {
-  tab = open_blank_tab()
-  if has_touch { tab.add_touch_screen() }
-  tab.resize(size.0, size.1)
-  tab.visit(address)
-  tab.set_frame_rate(4)
-  Phone { tab, width: F64(size.0), height: F64(size.1), table: tab.bounding_box(css(".tabletop")) }
-}
+// The table has to stay where it was when the page opened.
+data Phone { device: Device, tab: BrowserTab, table: BoundingBox }
 
-// Hint, Show me and Done would take a quicker tap for the second half of a double one.
-fn Phone.tap_slowly(self, label: Str) {
-  wait(600ms)
-  @tab.tap(label)
+fn Phone.new(device: Device, address: Str) -> Phone {
+  tab = open_on(device, address)
+  Phone { device, tab, table: tab.bounding_box(css(".tabletop")) }
 }
 
 fn Phone.expect_all_in_view(self) {
@@ -47,8 +48,8 @@ fn Phone.expect_all_in_view(self) {
     for box in @tab.bounding_boxes(target) {
       is_in_view = box.x >= 0.0
         and box.y >= 0.0
-        and box.x + box.width <= @width
-        and box.y + box.height <= @height
+        and box.x + box.width <= F64(@device.width)
+        and box.y + box.height <= F64(@device.height)
       expect (target, is_in_view) == (target, true)
 
       // It overlaps itself, and nothing else.
@@ -63,7 +64,7 @@ fn Phone.expect_all_in_view(self) {
 
 test "on a phone, all that a puzzle needs is in view, from before a miss until after a win" {
   set_time_limit(120s)
-  phone = open_phone("/", each(phones), each(false, true))
+  phone = Phone(Device { ..each(phones), pointer: each(Pointer.all) }, "/")
   phone.expect_all_in_view()
 
   press_keys(phone.tab, "s")
@@ -109,7 +110,7 @@ const tours: List<(Text, List<(Text, Text)>)> = [
 test "whatever the advice, nothing is covered or out of view, and the table stays put" {
   set_time_limit(120s)
   (address, steps) = each(tours)
-  phone = open_phone(address, each(phones), true)
+  phone = Phone(each(phones), address)
   phone.tab.tap("Hint")
   for (letters, advice) in steps {
     press_keys(phone.tab, letters)
@@ -120,7 +121,7 @@ test "whatever the advice, nothing is covered or out of view, and the table stay
 
 test "on a phone, the other controls can be reached, and nothing scrolls sideways" {
   set_time_limit(120s)
-  tab = open_phone("/", each(phones[..] + [(320, 568), (667, 375)]), true).tab
+  tab = open_on(each(phones[..] + small_phones), "/")
   line_up(tab, 3, -3, spin: "Counterclockwise")
   tab.click("Hint")
   expect not tab.overflows_horizontally(css("html"))
@@ -134,7 +135,7 @@ test "on a phone, the other controls can be reached, and nothing scrolls sideway
 test "on a phone, a day stays in view with each hint as it's taken, and then its medal and streak" {
   set_time_limit(5m)
   with Clock = clock_on("2027-09-22") {
-    phone = open_phone("/", each(phones), true)
+    phone = Phone(each(phones), "/")
     tab = phone.tab
     tab.tap("Today")
     expect heading(tab) == "Daily, on Furrows / 22 September 2027 / Made in 2 slides"
@@ -148,7 +149,7 @@ test "on a phone, a day stays in view with each hint as it's taken, and then its
       "{slide_text(first)} (slide 1)",
       "{slide_text(second)} (slide 2)",
     ] {
-      phone.tap_slowly("Hint")
+      click_slowly(tab, "Hint", pointer: :finger)
       expect tab.texts(css(".newest-hint")) == ["Hint: {hint}"]
       phone.expect_all_in_view()
     }
@@ -172,8 +173,8 @@ test "the longest hint fits a phone, under the longest advice" {
   set_time_limit(120s)
 
   // This is 12 o'clock, 50° right, gentle, counterclockwise.
-  phone = open_phone("/?puzzle=rings-1005-344", each(phones), true)
-  for _ in 0..3 { phone.tap_slowly("Hint") }
+  phone = Phone(each(phones), "/?puzzle=rings-1005-344")
+  take_hints(phone.tab, 3, pointer: :finger)
   expect phone.tab.texts(css(".newest-hint"))
     == ["Hint: 12 o'clock, 50° right, gentle, counterclockwise (slide 1)"]
   phone.expect_all_in_view()
@@ -181,10 +182,10 @@ test "the longest hint fits a phone, under the longest advice" {
 
 test "on a phone, Show me and Done are in view with all the rest, and the table stays put" {
   set_time_limit(5m)
-  phone = open_phone("/?day=2027-02-27", each(phones), true)
+  phone = Phone(each(phones), "/?day=2027-02-27")
   tab = phone.tab
   button = tab.bounding_box("Show me")
-  for _ in 0..6 { phone.tap_slowly("Hint") }
+  take_hints(tab, 6, pointer: :finger)
   phone.expect_all_in_view()
 
   var plan = Slide { gate: 6 }
@@ -201,7 +202,7 @@ test "on a phone, Show me and Done are in view with all the rest, and the table 
     ("Skip ahead", "That's how it was made."),
     ("Done", "Every needle matches"),
   ] {
-    phone.tap_slowly(label)
+    click_slowly(tab, label, pointer: :finger)
     expect notice(tab).starts_with(advice) and not tab.overflows_horizontally(css(".message"))
     expect tab.bounding_box(css(".show-me button")) == button
     phone.expect_all_in_view()
@@ -212,7 +213,7 @@ test "on a phone, Show me and Done are in view with all the rest, and the table 
 
 test "the longest slide can be read on a phone as it's shown, beside the countdown" {
   set_time_limit(120s)
-  phone = open_phone("/?puzzle=rings-1005-344", each(phones), true)
+  phone = Phone(each(phones), "/?puzzle=rings-1005-344")
   for label in ["Hint", "Show me"] { phone.tab.tap(label) }
   while phone.tab.count(css(".countdown")) == 0 { wait(1s) }
   expect notice(phone.tab) == "Showing 1 of 2: 12 o'clock, 50° right, gentle, counterclockwise"

@@ -13,7 +13,7 @@ import ./code
 import ./compass { Direction, reading }
 import ./days
 import ./player { needles_drawn, pick_level }
-import ./slide { Pace, Slide, Spin }
+import ./slide { every_slide }
 
 const level_pictures: List<(Text, Text)> = [
   ("First Pass", "↗↘→→↘↘↙↖↙←↖↓↘↘↓↑↓↗↗↘→↘↓↑↓↑↙←↙↓↑↘↗→↘→↘↓↖↙↖←←←↙↘↗↘→→→→↘↖←←←←←"),
@@ -81,19 +81,6 @@ test "a level's tile in the gallery shows its picture" with test_tabs {
   tab.click("Puzzles")
   drawn = needles_drawn(tab, `.tile[aria-current="true"]`, puzzles[6].board)
   expect arrows(drawn.map(reading)) == level_pictures[6].1
-}
-
-pub fn every_slide() -> List<Slide> {
-  var slides = List<Slide>()
-  for gate in 1..=12 {
-    for aim in -10..=10 {
-      for pace in Pace.all {
-        for spin in Spin.all { slides.push(Slide { gate, aim, pace, spin }) }
-      }
-    }
-  }
-
-  slides
 }
 
 // A few links could miss a change to a rare case. This takes in every bit of each needle, since a

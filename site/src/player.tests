@@ -1,12 +1,26 @@
 // What the page tests have in common.
 import clock { FakeClock }
-import test_tabs { BrowserTab, css, wait }
+import test_tabs { BrowserTab, css, open_blank_tab, wait }
 import time { Date }
 import ./board { Board }
 import ./days
 import ./slide { Slide }
 import ./svg
 import ./vector { Vector }
+
+pub type Pointer = mouse | finger
+
+pub data Device { width: Int, height: Int, pointer: Pointer }
+
+// It draws few frames, so that waiting is cheap.
+pub fn open_on(device: Device, address: Str) -> BrowserTab {
+  tab = open_blank_tab()
+  if device.pointer == :finger { tab.add_touch_screen() }
+  tab.resize(device.width, device.height)
+  tab.visit(address)
+  tab.set_frame_rate(4)
+  tab
+}
 
 // This wins First Pass: 7 o'clock, 15° left, gentle and clockwise.
 pub const first_pass_answer = Slide { gate: 7, aim: -3 }
@@ -42,10 +56,14 @@ pub fn keys_to(next: Slide, from: Slide = Slide { gate: 6 }) -> Text {
     + (if next.spin == from.spin { "" } else { "r" })
 }
 
-// Hint, Show me and Done would take a quicker click for the second half of a double one.
-pub fn click_slowly(tab: BrowserTab, label: Str) {
+// Hint, Show me and Done would take a quicker click or tap for the second half of a double one.
+pub fn click_slowly(tab: BrowserTab, label: Str, pointer: Pointer = :mouse) {
   wait(600ms)
-  tab.click(label)
+  if pointer == :finger { tab.tap(label) } else { tab.click(label) }
+}
+
+pub fn take_hints(tab: BrowserTab, count: Int, pointer: Pointer = :mouse) {
+  for _ in 0..count { click_slowly(tab, "Hint", pointer: pointer) }
 }
 
 // Makes the slide that's lined up, and skips to its end.
@@ -109,6 +127,22 @@ pub fn standings(tab: BrowserTab) -> List<Text> {
   texts = tab.texts(css(".tile small"))
   tab.click("Close")
   texts
+}
+
+// The streak, and then each of the month's medals and best scores. Puzzles is left open or closed,
+// as it was.
+pub fn calendar_shown(tab: BrowserTab) -> List<Text> {
+  was_closed = not tab.is_visible(css(".calendar"))
+  if was_closed { tab.click("Puzzles") }
+  texts = tab.texts(css(".streak, .day small"))
+  if was_closed { tab.press("escape") }
+  texts
+}
+
+pub fn is_today_marked(tab: BrowserTab) -> Bool {
+  expect (tab.attribute("Today", "aria-description") == "Not won yet")
+    == tab.is_visible(css(".mark"))
+  tab.is_visible(css(".mark"))
 }
 
 // The way that a shape is turned, going by the "rotate(…)" that ends its transform.

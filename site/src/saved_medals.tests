@@ -1,17 +1,13 @@
 import test_tabs { BrowserTab, css, open_blank_tab, open_tab }
 import ./player {
   award, click_slowly, first_pass_answer, hint_cost, hints, keys_to, pick_level, play, play_out,
-  press_keys, showing_cost, solve_day, solve_first_puzzle, standings, tally,
+  press_keys, showing_cost, solve_day, solve_first_puzzle, standings, take_hints, tally,
 }
 import ./slide { Slide }
 
 with test_tabs
 
 const millrace = [Slide { gate: 6, aim: 3 }]
-
-fn take_hints(tab: BrowserTab, count: Int) {
-  for _ in 0..count { click_slowly(tab, "Hint") }
-}
 
 test "hints decide a medal, and winning again doesn't change it" {
   set_time_limit(120s)

@@ -1,14 +1,6 @@
 import ./board { Board, Layout }
 import ./catalog { levels, puzzles }
-import ./slide { Pace, Slide }
-
-fn every_course() -> List<Slide> {
-  List.filled_by(12 * 21 * 2, i => Slide {
-    gate: i % 12 + 1,
-    aim: i / 12 % 21 - 10,
-    pace: Pace.all[i / (12 * 21)],
-  })
-}
+import ./slide { Pace, Slide, every_slide }
 
 test "a path that crosses a scuff, or runs against it, doesn't follow it" {
   across = Slide { gate: 9 }.path([])
@@ -23,8 +15,7 @@ test "a recorded slide's scuffs are enough to tell its gate, aim and pace" {
   (level, puzzle) = (levels[index], puzzles[index])
   for recorded in puzzle.recording {
     track = Track(recorded, puzzle.board.studs, level.scuffs_per_slide)
-    for course in every_course() {
-      other = Slide { ..course, spin: recorded.spin }
+    for other in every_slide().filter(it => it.spin == recorded.spin) {
       path = other.path(puzzle.board.studs)
       expect track.is_followed_by(path) == (other == recorded)
     }
@@ -47,7 +38,9 @@ test "any slide that a link can hold leaves scuffs that can be drawn, and that i
 test "a link's scuffs are enough to tell a slide's gate and aim, so only its pace can be wrong" {
   set_time_limit(5m)
   studs = Board(each(Layout.all)).studs
-  slides = every_course()
+
+  // Spin doesn't change a course.
+  slides = every_slide().filter(it => it.spin == :clockwise)
   paths = slides.map(it => it.path(studs))
   for recorded in slides {
     track = Track(recorded, studs, 4)

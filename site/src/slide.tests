@@ -1,3 +1,16 @@
+pub fn every_slide() -> List<Slide> {
+  var slides = List<Slide>()
+  for gate in 1..=12 {
+    for aim in -10..=10 {
+      for pace in Pace.all {
+        for spin in Spin.all { slides.push(Slide { gate, aim, pace, spin }) }
+      }
+    }
+  }
+
+  slides
+}
+
 fn end_of(slide: Slide, studs: [Vector]) -> Vector {
   slide.course(studs).last()?.position else panic("the magnet never left its gate")
 }

@@ -1,8 +1,8 @@
 import test_tabs { BrowserTab, css, open_blank_tab, open_tab, wait }
 import ./catalog
 import ./player {
-  award, click_slowly, clock_on, date_of, heading, line_up, line_up_slide, pick_level, play,
-  slides_made, solve_day, tally, title,
+  award, calendar_shown, clock_on, date_of, heading, is_today_marked, line_up, line_up_slide,
+  pick_level, play, slides_made, solve_day, take_hints, tally, title,
 }
 
 // Each win is a day, and the date on which it was won.
@@ -39,12 +39,6 @@ test "the latest unwon day is never after today or before 2027" {
     == ["none", "none", "2027-01-02", "2027-01-04"]
 }
 
-fn is_today_marked(tab: BrowserTab) -> Bool {
-  expect (tab.attribute("Today", "aria-description") == "Not won yet")
-    == tab.is_visible(css(".mark"))
-  tab.is_visible(css(".mark"))
-}
-
 fn matches(tab: BrowserTab, total: Int) -> Int {
   tally(tab).strip_suffix(" of {total} match")?.to_int() else panic("that's another table")
 }
@@ -62,7 +56,7 @@ test "winning today starts a streak and clears the mark, and winning yesterday a
   tab.click("Next puzzle")
   expect heading(tab) == "Daily, on Basket / 28 February 2027 / Made in 3 slides"
   expect matches(tab, 54) <= 36
-  for _ in 0..3 { click_slowly(tab, "Hint") }
+  take_hints(tab, 3)
   solve_day(tab)
   expect award(tab) == ["Silver", "Streak: 1 day"]
   tab.click("Next puzzle")
@@ -138,14 +132,6 @@ fn begin_slide(tab: BrowserTab, gate: Int, aim: Int) {
   line_up(tab, gate, aim)
   tab.click("Slide")
   wait(1s)
-}
-
-// The streak, and then each of this month's medals and best scores.
-fn calendar_shown(tab: BrowserTab) -> List<Text> {
-  tab.click("Puzzles")
-  texts = tab.texts(css(".streak, .day small"))
-  tab.press("escape")
-  texts
 }
 
 test "a winning slide that's left to play out counts for its day, which still shows the win"
