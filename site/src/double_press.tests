@@ -2,7 +2,7 @@ import test_tabs { BrowserTab, css, open_tab, wait }
 import ./medals { Medal, medal_for }
 import ./player {
   Device, award, first_pass_answer, gate_and_aim, hint_cost, hints, keys_to, notice, open_on,
-  pace_and_spin, press_keys, showing_cost, slides_made, solve_first_puzzle, tally,
+  pace_and_spin, press_keys, showing_cost, slides_made, solve_first_puzzle, tally, title,
 }
 
 with test_tabs
@@ -82,6 +82,16 @@ test "after a click on a tile, one that's later or somewhere else does aim" {
   wait(pause)
   click_at(tab, x + distance, y)
   expect gate_and_aim(tab)[1].ends_with("° right")
+}
+
+test "a double click on a tile opens its puzzle, and does no more" {
+  set_time_limit(120s)
+  tab = open_tab("/")
+  tab.click("Puzzles")
+  tab.double_click(css(".tile", showing: "6. Second Plowing"))
+  expect title(tab) == "Second Plowing" and gate_and_aim(tab) == ["6 o'clock", "straight"]
+  expect pace_and_spin(tab) == ["Gentle", "Clockwise"]
+  expect slides_made(tab).is_empty() and hints(tab).is_empty() and tab.is_focused("Puzzles")
 }
 
 test "a double click on a day that lies over the table opens it, and doesn't aim" {

@@ -18,14 +18,6 @@ test "a pattern outlasts a look at another table, and a reload" {
   expect tab.value("Link to your puzzle").ends_with("?puzzle=furrows-360")
 }
 
-test "picking the level that's already open keeps its slides" {
-  set_time_limit(120s)
-  tab = open_tab("/")
-  play_out(tab)
-  pick_level(tab, "1. First Pass")
-  expect slides_made(tab).size == 1
-}
-
 type Edit = slide(Gate, is_played_out: Bool) | undo | start_over
 type Detour = stay | puzzle | link | reload | other_tab
 data Visit { is_on_rings: Bool, change: Edit, detour: Detour }

@@ -22,6 +22,13 @@ pub fn open_on(device: Device, address: Str) -> BrowserTab {
   tab
 }
 
+pub fn open_in(zone: Str, address: Str) -> BrowserTab {
+  tab = open_blank_tab(browser: zone)
+  tab.set_time_zone(zone)
+  tab.visit(address)
+  tab
+}
+
 // This wins First Pass: 7 o'clock, 15° left, gentle and clockwise.
 pub const first_pass_answer = Slide { gate: 7, aim: -3 }
 
@@ -98,6 +105,9 @@ pub fn heading(tab: BrowserTab) -> Text { tab.texts(css(".goal h2, .goal .muted"
 pub fn tally(tab: BrowserTab) -> Text { tab.texts(css(".tally")).join("") }
 
 pub fn notice(tab: BrowserTab) -> Text { tab.texts(css(".message")).join("") }
+
+// Each ends with the button that closes it.
+pub fn warnings(tab: BrowserTab) -> Text { tab.texts(css(".toast")).join("").replace(" ×", "") }
 
 pub fn gate_and_aim(tab: BrowserTab) -> List<Text> { tab.texts(css(".setting")) }
 

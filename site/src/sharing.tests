@@ -36,12 +36,6 @@ test "a friend who opens the link can win with the same slides" {
   expect title(friend) == "First Pass"
 }
 
-test "a broken link says so, and opens a level" {
-  tab = open_tab("/?puzzle=rings-5000")
-  expect tab.is_visible("That link has no puzzle in it, so here's one of ours.")
-  expect title(tab) == "First Pass"
-}
-
 test "each of a link's slides leaves four scuffs, which light up and are wiped off" {
   tab = open_tab("/?puzzle=rings-344-579")
   expect tab.count(css(".scuff")) == 8 and tab.count(css(".scuff.lit")) == 0

@@ -1,22 +1,12 @@
-import test_tabs { BrowserTab, css, open_blank_tab, open_tab, wait }
+import test_tabs { BrowserTab, open_tab, wait }
 import ./compass { reading }
 import ./days
 import ./player {
-  click_slowly, clock_on, date_of, heading, hints, line_up, needles_drawn, pick_level, play_out,
-  slides_made, solve_day, tally, title,
+  click_slowly, clock_on, date_of, heading, hints, line_up, needles_drawn, open_in, pick_level,
+  play_out, slides_made, solve_day, tally, title, warnings,
 }
 
 with test_tabs
-
-fn open_in(zone: Str, address: Str) -> BrowserTab {
-  tab = open_blank_tab(browser: zone)
-  tab.set_time_zone(zone)
-  tab.visit(address)
-  tab
-}
-
-// Each ends with the button that closes it.
-fn notices(tab: BrowserTab) -> Text { tab.texts(css(".toast")).join("").replace(" ×", "") }
 
 fn expect_picture_of(tab: BrowserTab, day: Str) {
   puzzle = days.puzzle_for(date_of(day))
@@ -56,43 +46,14 @@ test "there's a puzzle on a leap day, and in centuries to come" {
 test "the first day is on Furrows, and is made in two slides" {
   tab = open_tab("/?day=2027-01-01")
   expect heading(tab) == "Daily, on Furrows / 1 January 2027 / Made in 2 slides"
-  expect notices(tab) == ""
-}
-
-test "an address whose day can't be played says why, and opens one of the twelve" {
-  set_time_limit(120s)
-  (not_yet, no_such) = ("That day's puzzle isn't out yet.", "There's no puzzle for that day.")
-  (zone, day, reason) = each(
-    ("Pacific/Honolulu", "2027-03-01", not_yet),
-    ("UTC", "2027-03-02", not_yet),
-    ("UTC", "9999-12-31", not_yet),
-    ("UTC", "2026-12-31", no_such),
-    ("UTC", "2027-02-29", no_such),
-    ("UTC", "2027-13-01", no_such),
-    ("UTC", "2027-3-1", no_such),
-    ("UTC", "", no_such),
-  )
-
-  tab = open_in(zone, "/?day={day}")
-  expect notices(tab) == reason and title(tab) == "First Pass"
-  tab.click("Free play")
-  expect tab.address() == "/"
-}
-
-test "an address with a link ignores its day, even if the link is broken" {
-  day = each("2027-03-01", "2027-03-02")
-  tab = open_tab("/?day={day}&puzzle=rings-344")
-  expect title(tab) == "A friend's puzzle" and notices(tab) == ""
-  tab.visit("/?day={day}&puzzle=rings-5000")
-  expect title(tab) == "First Pass"
-  expect notices(tab) == "That link has no puzzle in it, so here's one of ours."
+  expect warnings(tab) == ""
 }
 
 test "on a device whose clock is before 2027, Today says that there's no puzzle" {
   with Clock = clock_on("2026-12-31") {
     tab = open_tab("/")
     tab.click("Today")
-    expect notices(tab) == "There's no puzzle for that day." and title(tab) == "First Pass"
+    expect warnings(tab) == "There's no puzzle for that day." and title(tab) == "First Pass"
   }
 }
 

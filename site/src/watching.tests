@@ -1,4 +1,4 @@
-// Show me, as the page has it.
+// Watching a puzzle being made, by Show me.
 import test_tabs { BrowserTab, becomes_true, css, open_tab, wait }
 import ./board { Board }
 import ./compass { reading }
