@@ -38,6 +38,8 @@ fn bare(place: Place) -> Played {
   Played { place, game: Game(puzzle) }
 }
 
+fn Played.recording(self) -> List<Slide> { @game.puzzle?.recording else [] }
+
 fn Played.is_won(self) -> Bool { @game.score() is some(score) and score.is_perfect() }
 
 fn Model.is_solved(self, index: Int) -> Bool {
@@ -45,7 +47,7 @@ fn Model.is_solved(self, index: Int) -> Bool {
 }
 
 fn Played.hints_after(self, count: Int) -> List<Text> {
-  [0, 1, 2].filter_map(i => hint_text(@game.puzzle?.recording else [], i, count))
+  [0, 1, 2].filter_map(i => hint_text(@recording(), i, count))
 }
 
 fn medal_after(told: [Text]) -> Text {
@@ -92,69 +94,106 @@ fn Model.arrive(edit self, place: Place) -> Played {
   played
 }
 
+// One thing that the player does on a puzzle.
+type Step = slide(Slide) | skip_ahead | undo | hint | watch | done
+
+fn drive(tab: BrowserTab, step: Step) {
+  match step {
+    :slide(it) => {
+      line_up_slide(tab, it)
+      tab.click("Slide")
+    }
+    :skip_ahead => tab.click("Skip ahead")
+    :undo => tab.click("Undo")
+    :hint => click_slowly(tab, "Hint")
+    :watch => {
+      click_slowly(tab, "Show me")
+
+      // Skipping ahead, undoing and sliding must do nothing to the try.
+      press_keys(tab, "fzs")
+    }
+    :done => click_slowly(tab, "Done")
+  }
+}
+
+fn Model.follow(edit self, edit played: Played, step: Step) {
+  match step {
+    :slide(it) => {
+      played.game.slide(it)
+      if played.place is :link(_) { @last_link = played.place }
+      @keep(played)
+    }
+    :skip_ahead => @settle(edit played)
+    :undo => {
+      played.game.rewind(played.game.slides.size - 1)
+      @keep(played)
+    }
+    :hint => {
+      played.hints_taken += 1
+      @tell(played.place, played.hints_after(played.hints_taken))
+      @keep_hint(played)
+    }
+    :watch => {
+      played.is_watching = true
+      @tell(played.place, played.recording().map(slide_text))
+    }
+    :done => played.is_watching = false
+  }
+}
+
+fn Model.tell(edit self, place: Place, texts: [Text]) {
+  if place is :level(index) { @told.get_or_insert(index, []).extend(texts) }
+}
+
+// Only a slide, an undo or a win decides which slides are kept, unless this link wasn't kept.
+fn Model.keep_hint(edit self, played: Played) {
+  if played.place is :link(_) and @last_link != played.place {
+    @last_link = played.place
+    @keep(played)
+    return
+  }
+
+  saved = @kept.get(name_of(played.place)) else bare(played.place)
+  @keep(Played { ..saved, hints_taken: max(saved.hints_taken, played.hints_taken) })
+}
+
 type Change = right_slide | wrong_slide | slide_cut_short | undo | hint | watch
 
-fn Model.change(edit self, tab: BrowserTab, edit played: Played, change: Change, gate: slide.Gate) {
+// There are none if the page doesn't offer that change now.
+fn Played.steps_for(self, change: Change, gate: slide.Gate) -> List<Step> {
+  made = @game.slides.size
+  wrong = Slide { gate }
+  right = @recording().get(made) else wrong
+  match change {
+    :undo => if made == 0 { [] } else { [:undo] }
+    :watch => [:watch]
+    _ if @is_won() => []
+    :hint => if @hints_taken == 2 * @recording().size { [] } else { [:hint] }
+    _ if made == 3 => []
+    :right_slide => [:slide(right), :skip_ahead]
+    :wrong_slide => [:slide(wrong), :skip_ahead]
+    :slide_cut_short => [:slide(right)]
+  }
+}
+
+fn take_step(tab: BrowserTab, edit model: Model, edit played: Played, step: Step) {
+  drive(tab, step)
+  model.follow(edit played, step)
+}
+
+// The player first ends whatever is in the way of the change.
+fn make(tab: BrowserTab, edit model: Model, edit played: Played, change: Change, gate: slide.Gate) {
   if played.is_watching {
-    click_slowly(tab, "Done")
-    played.is_watching = false
+    take_step(tab, edit model, edit played, :done)
     expect_shown(tab, played)
   }
 
   if played.game.phase() != :resting and change != :undo and change != :hint {
-    tab.click("Skip ahead")
-    @settle(edit played)
+    take_step(tab, edit model, edit played, :skip_ahead)
   }
 
-  (made, recording) = (played.game.slides.size, played.game.puzzle?.recording else [])
-  match change {
-    :undo => {
-      if made == 0 { return }
-      tab.click("Undo")
-      played.game.rewind(made - 1)
-    }
-    :hint => {
-      if played.is_won() or played.hints_taken == 2 * recording.size { return }
-      click_slowly(tab, "Hint")
-      played.hints_taken += 1
-      if played.place is :level(index) {
-        @told.get_or_insert(index, []).extend(played.hints_after(played.hints_taken))
-      }
-    }
-    :watch => {
-      click_slowly(tab, "Show me")
-      press_keys(tab, "fzs")
-      played.is_watching = true
-      if played.place is :level(index) {
-        @told.get_or_insert(index, []).extend(recording.map(slide_text))
-      }
-
-      // Nothing of the try has changed, so there's nothing to keep.
-      return
-    }
-    else => {
-      if played.is_won() or made == 3 { return }
-      wrong = Slide { gate }
-      it = if change == :wrong_slide { wrong } else { recording.get(made) else wrong }
-      line_up_slide(tab, it)
-      tab.click("Slide")
-      played.game.slide(it)
-    }
-  }
-
-  // Only a slide, an undo or a win decides which slides are kept, unless this link wasn't kept.
-  var latest = played
-  if change == :hint and (played.place is :level(_) or @last_link == played.place) {
-    saved = @kept.get(name_of(played.place)) else bare(played.place)
-    latest = Played { ..saved, hints_taken: max(saved.hints_taken, played.hints_taken) }
-  }
-
-  if change != :undo and played.place is :link(_) { @last_link = played.place }
-  @keep(latest)
-  if change is :right_slide | :wrong_slide {
-    tab.click("Skip ahead")
-    @settle(edit played)
-  }
+  steps = played.steps_for(change, gate)
+  for step in steps { take_step(tab, edit model, edit played, step) }
 }
 
 fn expect_shown(tab: BrowserTab, played: Played) {
@@ -206,7 +245,7 @@ test "wherever the player goes, a puzzle shows the try that they left on it, and
   var on_show = [bare(:level(0)), bare(:level(0))]
   for (change, detour) in steps {
     tab = tabs[0]
-    model.change(tab, edit on_show[0], change, 1 + rng.below(12))
+    make(tab, edit model, edit on_show[0], change, 1 + rng.below(12))
 
     // These are all on one table, and the first link has First Pass's own slide.
     (index, link) = ([0, 5][rng.below(2)], ["furrows-360", "furrows-361-520"][rng.below(2)])
@@ -255,12 +294,12 @@ test "whatever another tab has done on a puzzle, a hint loses none of its saved 
   (place, address) = each((Place.level(0), "/"), (Place.link("rings-344"), "/?puzzle=rings-344"))
   (tab, other) = (open_tab(address), open_tab(address))
   var model = Model {}, played = bare(place), behind = bare(place)
-  model.change(other, edit behind, :wrong_slide, 1)
+  make(other, edit model, edit behind, :wrong_slide, 1)
   for change in [each(Change.wrong_slide, Change.hint), each(Change.all)] {
-    model.change(tab, edit played, change, 2)
+    make(tab, edit model, edit played, change, 2)
   }
 
-  model.change(other, edit behind, :hint, 1)
+  make(other, edit model, edit behind, :hint, 1)
   expect_shown(other, behind)
   tab.reload()
   if place is :level(_) { pick_level(tab, "1. First Pass") }
