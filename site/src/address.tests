@@ -1,5 +1,5 @@
-import test_tabs { open_tab }
-import ./player { open_in, title, warnings }
+import test_tabs { open_tab, wait }
+import ./player { open_in, tally, title, warnings }
 
 with test_tabs
 
@@ -36,4 +36,14 @@ test "an address with a link ignores its day, even if the link is broken" {
   tab.visit("/?day={day}&puzzle=rings-5000")
   expect title(tab) == "First Pass"
   expect warnings(tab) == "That link has no puzzle in it, so here's one of ours."
+}
+
+test "the address of a day that isn't out stays, so a reload after midnight opens the day" {
+  tab = open_tab("/?day=2027-03-02")
+  expect warnings(tab) == "That day's puzzle isn't out yet." and title(tab) == "First Pass"
+  expect tab.address() == "/?day=2027-03-02"
+  wait(15h + 1s)
+  expect title(tab) == "First Pass"
+  tab.reload()
+  expect title(tab) == "2 March 2027" and tally(tab) == "23 of 59 match" and warnings(tab) == ""
 }

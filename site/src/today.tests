@@ -2,9 +2,10 @@ import test_tabs { BrowserTab, open_tab, wait }
 import ./compass { reading }
 import ./days
 import ./player {
-  click_slowly, clock_on, date_of, heading, hints, line_up, needles_drawn, open_in, pick_level,
-  play_out, slides_made, solve_day, tally, title, warnings,
+  award, click_slowly, clock_on, date_of, heading, hint_cost, hints, line_up, needles_drawn,
+  open_in, pick_level, play, play_out, slides_made, solve_day, tally, title, warnings,
 }
+import ./slide { Slide }
 
 with test_tabs
 
@@ -103,4 +104,25 @@ test "opening or leaving a day adds no step for Back, which still returns to a l
   expect tab.address() == "/?puzzle=rings-344" and title(tab) == "A friend's puzzle"
   tab.forward()
   expect tab.address() == "/?day=2027-03-01" and title(tab) == "1 March 2027"
+}
+
+test "a day whose picture has come round again has its own try and medal" {
+  set_time_limit(120s)
+  with Clock = clock_on("2028-01-14") {
+    tab = open_tab("/?day=2027-01-01")
+    tab.click("Hint")
+    play(tab, [Slide { gate: 6 }])
+    expect tally(tab) == "16 of 59 match"
+
+    tab.click("Today")
+    expect title(tab) == "14 January 2028" and slides_made(tab).is_empty() and hints(tab).is_empty()
+    expect tally(tab) == "22 of 59 match" and hint_cost(tab) == "Next hint: Silver at best"
+    play(tab, [Slide { gate: 7, aim: -4, spin: :counterclockwise }])
+    play(tab, [Slide { gate: 1, aim: 7, spin: :counterclockwise }])
+    expect award(tab) == ["Gold", "Streak: 1 day"]
+
+    tab.visit("/?day=2027-01-01")
+    expect slides_made(tab).size == 1 and tally(tab) == "16 of 59 match"
+    expect hints(tab) == ["Hint: start from 7 o'clock"]
+  }
 }

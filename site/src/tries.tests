@@ -1,7 +1,7 @@
 import test_tabs { BrowserTab, open_blank_tab, open_tab, wait }
 import ./player {
-  click_slowly, hints, line_up, notice, pick_level, play, play_out, slides_made, solve_first_puzzle,
-  standings, tally, title,
+  award, click_slowly, hints, line_up, line_up_slide, notice, pick_level, play, play_out,
+  slides_made, solve_first_puzzle, standings, tally, title,
 }
 import ./slide { Slide }
 
@@ -71,6 +71,26 @@ test "Back returns to a friend's link and its try, which no level on that table 
   tab.reload()
   expect shown(tab) == "A friend's puzzle, 1 made, 46 of 60 match"
   expect standings(tab) == List.filled(12, "Not tried")
+}
+
+test "a link's win that's taken back is a try again, hints and all, and one that stands opens bare" {
+  set_time_limit(120s)
+  second = Slide { gate: 1, aim: 2, pace: :brisk, spin: :counterclockwise }
+  tab = open_tab("/?puzzle=rings-344-579")
+  tab.click("Hint")
+  play(tab, [Slide { gate: 3, aim: -3 }, second])
+  expect tally(tab) == "60 of 60 match" and award(tab).is_empty()
+  tab.click("Undo")
+  tab.reload()
+  expect shown(tab) == "A friend's puzzle, 1 made, 46 of 60 match"
+  expect hints(tab) == ["Hint: start from 3 o'clock"]
+
+  tab.set_frame_rate(4)
+  line_up_slide(tab, second)
+  tab.click("Slide")
+  wait(15s)
+  tab.reload()
+  expect shown(tab) == "A friend's puzzle, 0 made, 32 of 60 match" and hints(tab).is_empty()
 }
 
 test "tabs on different puzzles each keep their try" {

@@ -4,8 +4,8 @@ import ./board { Board }
 import ./compass { reading }
 import ./needles { swing }
 import ./player {
-  award, calendar_shown, click_slowly, gate_and_aim, hints, is_today_marked, line_up, needles_drawn,
-  notice, pace_and_spin, pick_level, play_out, points_drawn, press_keys, slides_made,
+  award, calendar_shown, click_slowly, gate_and_aim, hint_cost, hints, is_today_marked, line_up,
+  needles_drawn, notice, pace_and_spin, pick_level, play_out, points_drawn, press_keys, slides_made,
   solve_first_puzzle, standings, tally, title,
 }
 import ./slide { Slide }
@@ -211,4 +211,16 @@ test "another tab doesn't start showing, and what it does meanwhile is kept" {
   expect slides_made(tab).is_empty() and standings(tab)[0] == "Best: 20 of 59"
   tab.reload()
   expect slides_made(tab).size == 1
+}
+
+test "picking the puzzle that's open doesn't end its showing, which costs the next puzzle nothing" {
+  set_time_limit(120s)
+  tab = open_tab("/")
+  for label in ["Show me", "Skip ahead"] { tab.click(label) }
+  pick_level(tab, "1. First Pass")
+  expect notice(tab) == the_end and tally(tab) == "– of 59 match" and tab.is_visible("Done")
+
+  tab.click("Today")
+  expect tally(tab) == "28 of 50 match" and tab.is_visible("Show me")
+  expect hint_cost(tab) == "Next hint: Silver at best"
 }

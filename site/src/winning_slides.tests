@@ -1,8 +1,8 @@
 import test_tabs { BrowserTab, open_blank_tab, open_tab, wait }
 import ./days
 import ./player {
-  award, calendar_shown, date_of, is_today_marked, line_up, line_up_slide, pick_level, slides_made,
-  tally,
+  award, calendar_shown, clock_on, date_of, is_today_marked, line_up, line_up_slide, pick_level,
+  slides_made, standings, tally, title,
 }
 
 with test_tabs
@@ -243,4 +243,47 @@ test "a saved winning slide that can't be read is ignored" {
   tab.store(:local, "winning_slides", "[{text}]")
   tab.visit("/")
   expect is_today_marked(tab) == is_marked
+}
+
+test "a day's slide counts as it's left, with the hints taken by then, and one of the twelve's waits" {
+  set_time_limit(120s)
+  tab = open_tab("/?day=2027-03-01")
+  begin_slide(tab, 7, 10)
+  for label in ["Hint", "Free play"] { tab.click(label) }
+  expect calendar_shown(tab) == ["Streak: 1 day", "Silver"]
+
+  pick_level(tab, "1. First Pass")
+  begin_slide(tab, 7, -3)
+  tab.click("Free play")
+  expect standings(tab)[0] == "Not tried"
+  pick_level(tab, "1. First Pass")
+  expect slides_made(tab).size == 1 and tally(tab) == "59 of 59 match" and award(tab) == ["Gold"]
+}
+
+test "two days' slides that are left in two tabs both count, each by its own date" {
+  set_time_limit(120s)
+  with Clock = clock_on("2027-03-02") {
+    (tab, other) = (open_tab("/?day=2027-03-01"), open_tab("/?day=2027-03-02"))
+    begin_slide(tab, 7, 10)
+    begin_slide(other, 8, -3)
+    for it in [tab, other] { it.close() }
+
+    later = open_tab("/")
+    expect calendar_shown(later) == ["Streak: 1 day", "Gold", "Gold"]
+    later.click("Today")
+    expect slides_made(later).size == 1 and tally(later) == "59 of 59 match"
+    expect award(later) == ["Gold", "Streak: 1 day"]
+    later.click("Next puzzle")
+    expect title(later) == "28 February 2027"
+  }
+}
+
+test "of two tabs' winning slides on one day, the earlier dates the win, whichever settles first" {
+  tab = open_just_before_midnight()
+  other = open_tab("/?day=2027-03-01")
+  begin_slide(tab, 7, 10)
+  wait(2s)
+  begin_slide(other, 7, 10)
+  other.click("Skip ahead")
+  expect award(other) == ["Gold", "Streak: 1 day"]
 }
