@@ -197,7 +197,7 @@ experimental model of a page. These are only tested:
   of what another tab did in the last few milliseconds.
 - That starting and ending a showing leave the player's try, best score and kept link alone, that the
   table draws the showing, and when it ends. goal.tests has the cases, and the two tabs' walks watch too.
-  test/colors_and_sound.mjs checks that it has ended when Back returns to a page that the browser kept.
+  test/going_back.mjs checks that it has ended when Back returns to a page that the browser kept.
 - Finding the local date, what moves on at midnight, the calendar, and a day's address. Catching up
   after a device has slept or changed its zone was only tried by hand.
 - What the claims share with the code: the eight directions' vectors, the measures of "closer" and of

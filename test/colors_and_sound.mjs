@@ -1,9 +1,10 @@
 #!/usr/bin/env node
-// Checks what a page test can't observe: the colors that the style sheets give, the notes that
-// start, and a page that the browser keeps for Back.
+// Checks what a page test can't observe: the colors that the style sheets give, and the notes
+// that start.
 import assert from "node:assert/strict";
 import { setTimeout as sleep } from "node:timers/promises";
-import { openTab, runChecks, winningKeys } from "./support/chromium.mjs";
+import { firstPassKeys } from "./support/answers.mjs";
+import { openTab, runChecks } from "./support/chromium.mjs";
 
 async function scuffsTurnGold() {
   const [white, gold] = ["rgb(230, 244, 255)", "rgb(255, 194, 51)"];
@@ -11,7 +12,7 @@ async function scuffsTurnGold() {
 
   // There are five scuffs, each a line and an arrowhead.
   assert.deepEqual(await tab.colors(".scuff .scratch", "stroke"), Array(10).fill(white));
-  await tab.press(winningKeys);
+  await tab.press(firstPassKeys);
   await tab.until(() => document.querySelector(".message").textContent.includes("fits the scuffs"));
   assert.deepEqual(await tab.colors(".scuff .scratch", "stroke"), Array(10).fill(gold));
   assert.deepEqual(await tab.colors(".scuff .haze", "stroke"), Array(5).fill(gold));
@@ -55,7 +56,7 @@ async function notesOfAWin(clicksOnSound) {
   });
 
   for (let i = 0; i < clicksOnSound; i++) await tab.click("Sound");
-  await tab.press(winningKeys + "s");
+  await tab.press(firstPassKeys + "s");
   await tab.until(() => document.querySelector(".tally.perfect") !== null);
 
   // The winning scale takes just over half a second.
@@ -71,20 +72,9 @@ async function notesStartOnlyWithSoundOn() {
   assert(swinging > 1 && won > 0, `with Sound on, the notes were ${swinging} and ${won}`);
 }
 
-async function backFindsTheShowingEnded() {
-  const tab = await openTab();
-  await tab.run(() => document.querySelector(".show-me button").click());
-  await tab.until(() => document.querySelector(".show-me button").textContent === "Done");
-  await tab.visit("/?puzzle=rings-344-579");
-  await tab.until(() => document.querySelector(".goal h2")?.textContent === "A friend's puzzle");
-  await tab.back();
-  await tab.until(() => document.querySelector(".tally")?.textContent === "19 of 59 match");
-}
-
 await runChecks([
   scuffsTurnGold,
   eachDirectionHasItsOwnColor,
   eachMedalHasItsOwnColor,
   notesStartOnlyWithSoundOn,
-  backFindsTheShowingEnded,
 ]);

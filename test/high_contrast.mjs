@@ -1,7 +1,8 @@
 #!/usr/bin/env node
 // Reads the page's pixels in light and dark high contrast, which a page test can't turn on.
 import assert from "node:assert/strict";
-import { openTab, runChecks, winningKeys } from "./support/chromium.mjs";
+import { firstOfMarchKeys, firstPassKeys } from "./support/answers.mjs";
+import { openTab, runChecks } from "./support/chromium.mjs";
 
 // These are WCAG's least ratios of contrast.
 const [forText, forShapes] = [4.5, 3];
@@ -17,12 +18,9 @@ const openIn = theme => openTab({
   "Page.addScriptToEvaluateOnNewDocument": { source: `Date.now = () => ${Date.parse("2027-03-01T09:00Z")}` },
 });
 
-const click = (tab, text) => tab.run(
-  text => [...document.querySelectorAll("button")].find(it => it.textContent.includes(text)).click(),
-  text,
-);
-
 const contrast = (a, b) => (Math.max(a, b) + 0.05) / (Math.min(a, b) + 0.05);
+const isReadable = text => contrast(text.ink, text.ground) >= forText;
+const standsOut = (box, from) => contrast(box.ground, from.ground) >= forShapes;
 
 // Takes a picture, and measures each piece of text that's in view, and the first match of each
 // selector. A box's `ground` is the luminance of most of its pixels, and its `ink` the farthest from that.
@@ -69,13 +67,13 @@ async function look(tab, selectors = []) {
 
 async function expectReadable(tab, labels) {
   const { texts } = await look(tab);
-  const readable = texts.filter(it => contrast(it.ink, it.ground) >= forText).map(it => it.text);
+  const readable = texts.filter(isReadable).map(it => it.text);
   assert.deepEqual(labels.filter(it => !readable.includes(it)), [], "these can't be read");
 }
 
 async function expectToStandOut(tab, selector, from) {
   const [it, other] = (await look(tab, [selector, from])).boxes;
-  assert(contrast(it.ground, other.ground) >= forShapes, `${selector} doesn't stand out from ${from}`);
+  assert(standsOut(it, other), `${selector} doesn't stand out from ${from}`);
 }
 
 async function choicesAndTodayShow(theme) {
@@ -83,7 +81,7 @@ async function choicesAndTodayShow(theme) {
   const tab = await openIn(theme);
   await expectReadable(tab, ["Gentle", "Brisk", "Clockwise", "Counterclockwise"]);
   for (const group of ["Pace", "Spin"]) await expectToStandOut(tab, choice(group, 1), ".actions .primary");
-  await click(tab, "Brisk");
+  await tab.click("Brisk");
   await expectReadable(tab, ["Gentle", "Brisk"]);
   await expectToStandOut(tab, choice("Pace", 2), choice("Pace", 1));
   await expectToStandOut(tab, ".mark", '[aria-label="Today"]');
@@ -92,9 +90,7 @@ async function choicesAndTodayShow(theme) {
   await expectReadable(tab, ["1. First Pass"]);
   await expectToStandOut(tab, ".tile:nth-child(1) strong", ".tile:nth-child(2) strong");
   await tab.click("1 March 2027");
-
-  // This is 7 o'clock, 50° right.
-  await tab.press("e" + "d".repeat(10) + "sf");
+  await tab.press(firstOfMarchKeys + "sf");
   await tab.until(() => document.querySelector(".mark") === null);
   await tab.click("Puzzles");
   await expectReadable(tab, ["1", "Gold"]);
@@ -103,28 +99,29 @@ async function choicesAndTodayShow(theme) {
 
 // This names no control, so it covers whatever comes to be on the screen.
 async function faultsOn(tab) {
-  const chosen = await tab.run(() => {
+  const choices = await tab.run(() => {
     const all = (document.querySelector("dialog") ?? document).querySelectorAll("[aria-pressed], [aria-current]");
     return [...all].map(it => {
       it.id = `choice-${crypto.randomUUID()}`;
       const { x, y } = it.getBoundingClientRect();
-      return { selector: `#${it.id}`, label: it.textContent, x, y, is: (it.ariaPressed ?? it.ariaCurrent) === "true" };
+      const isChosen = (it.ariaPressed ?? it.ariaCurrent) === "true";
+      return { selector: `#${it.id}`, label: it.textContent, x, y, isChosen };
     });
   });
 
   // The mouse is left on the last that's chosen, as it is after a click.
-  const last = chosen.findLast(it => it.is) ?? { x: 0, y: 0 };
+  const last = choices.findLast(it => it.isChosen) ?? { x: 0, y: 0 };
   await tab.send("Input.dispatchMouseEvent", { type: "mouseMoved", x: last.x + 10, y: last.y + 10 });
 
   // A tile is mostly its picture, so it's judged by what's behind its name.
-  const parts = chosen.map(it => `${it.selector} strong, ${it.selector}:not(:has(strong))`);
+  const parts = choices.map(it => `${it.selector} strong, ${it.selector}:not(:has(strong))`);
   const { texts, boxes: [page, ...boxes] } = await look(tab, ["h2", ...parts]);
   assert(texts.length > 20);
   return [
-    ...texts.filter(it => contrast(it.ink, it.ground) < forText).map(it => `"${it.text}" can't be read`),
-    ...chosen
-      .filter((it, i) => it.is !== contrast(boxes[i].ground, page.ground) >= forShapes)
-      .map(it => `"${it.label}" ${it.is ? "doesn't stand" : "stands"} out`),
+    ...texts.filter(it => !isReadable(it)).map(it => `"${it.text}" can't be read`),
+    ...choices
+      .filter((it, i) => it.isChosen !== standsOut(boxes[i], page))
+      .map(it => `"${it.label}" ${it.isChosen ? "doesn't stand" : "stands"} out`),
   ];
 }
 
@@ -138,17 +135,17 @@ async function everyScreenCanBeRead(theme) {
     ["Puzzles"],
     ["1. First Pass", ":wrsf"],
     ["Puzzles"],
-    ["1. First Pass", `:zwr${winningKeys}sf`],
+    ["1. First Pass", `:zwr${firstPassKeys}sf`],
     ["Puzzles"],
     ["1. First Pass", "Show me", ":f"],
     ["Today", ":sf", "Puzzles"],
-    ["1. First Pass", "Today", `:ze${"d".repeat(10)}sf`],
+    ["1. First Pass", "Today", `:z${firstOfMarchKeys}sf`],
     ["Puzzles"],
     ["1. First Pass", "Free play", ":sf", "Copy link"],
     ["How to play"],
   ]) {
     for (const step of steps) {
-      await (step.startsWith(":") ? tab.press(step.slice(1)) : click(tab, step));
+      await (step.startsWith(":") ? tab.press(step.slice(1)) : tab.click(step));
       await tab.run(() => new Promise(requestAnimationFrame));
     }
 

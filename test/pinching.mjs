@@ -2,7 +2,8 @@
 // Checks that a pinch on the table zooms a phone's screen, which a page test can't observe.
 import assert from "node:assert/strict";
 import { setTimeout as sleep } from "node:timers/promises";
-import { openTab, runChecks, winningKeys } from "./support/chromium.mjs";
+import { firstPassKeys } from "./support/answers.mjs";
+import { openTab, runChecks } from "./support/chromium.mjs";
 
 const screen = { width: 390, height: 664 };
 const firstPlan = ["6 o'clock", "straight"];
@@ -94,8 +95,8 @@ async function aPinchZoomsInAndOutAtAnyTime() {
   const times = {
     "lining up": tab => tab.press("eddw"),
     "with no slides left": tab => tab.press("sfsfsf"),
-    "after a win": tab => tab.press(winningKeys + "sf"),
-    "during a showing": tab => tab.run(() => document.querySelector(".show-me button").click()),
+    "after a win": tab => tab.press(firstPassKeys + "sf"),
+    "during a showing": tab => tab.click("Show me"),
     "in free play": tab => tab.click("Free play"),
   };
 

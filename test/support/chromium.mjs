@@ -77,7 +77,13 @@ export async function openTab(setup = {}) {
       await send("Page.navigateToHistoryEntry", { entryId: entries[currentIndex - 1].id }, sessionId);
       await arrived;
     },
-    click: label => tab.run(label => document.querySelector(`[aria-label="${label}"]`).click(), label),
+    // Clicks the one button whose label, or else whose text, begins with these words.
+    click: words => tab.run(words => {
+      const buttons = [...document.querySelectorAll("button")];
+      const matches = buttons.filter(it => (it.ariaLabel ?? it.textContent).startsWith(words));
+      if (matches.length !== 1) throw new Error(`${matches.length} buttons begin with "${words}"`);
+      matches[0].click();
+    }, words),
     async press(letters) {
       for (const key of letters) {
         for (const type of ["keyDown", "keyUp"]) {
@@ -98,9 +104,6 @@ export async function openTab(setup = {}) {
   await tab.until(() => document.querySelector(".tabletop") !== null);
   return tab;
 }
-
-// From the first plan, these line up 7 o'clock, 15° left, gentle, which wins First Pass.
-export const winningKeys = "eaaa";
 
 export async function runChecks(checks) {
   try {
