@@ -32,7 +32,8 @@ pub fn medal_for(slide_count: Size, hints_taken: Size) -> Medal {
   claim (result == :bronze)
     == (any i in 0..slide_count { hint_on(i, slide_count, hints_taken) == :whole_slide })
 
-  if hints_taken == 0 { :gold } else if hints_taken <= slide_count { :silver } else { :bronze }
+  if hints_taken == 0 { return :gold }
+  if hints.give_a_whole_slide(slide_count, hints_taken) { :bronze } else { :silver }
 }
 
 // For each puzzle, the most hints that any try has had, and the first win.
@@ -64,7 +65,7 @@ pub fn Ledger.note_showing(edit self, name: Str, slide_count: Size) {
   // Nobody who has been shown the answer earns more than Bronze by copying it.
   claim medal_for(slide_count, @hints_on(name)) == :bronze
 
-  @note_hints(name, 2 * slide_count)
+  @note_hints(name, hints.count(slide_count))
 }
 
 // Takes in a win whose medal has been decided, perhaps by another tab.
@@ -113,6 +114,6 @@ pub fn Ledger.lowered_by_showing(self, name: Str, slide_count: Size, hints_taken
   spec before = medal_for(slide_count, max(@hints_on(name), hints_taken))
   claim result == if @wins.has(name) or before == :bronze { none } else { some(Medal.bronze) }
 
-  if @wins.has(name) or max(@hints_on(name), hints_taken) > slide_count { return none }
-  :bronze
+  counted = max(@hints_on(name), hints_taken)
+  if @wins.has(name) or hints.give_a_whole_slide(slide_count, counted) { none } else { :bronze }
 }

@@ -8,6 +8,7 @@ import ./catalog { levels, puzzles }
 import ./code
 import ./days
 import ./game { Game, Slides }
+import ./hints
 import ./medals { Medal }
 import ./patterns { Patterns }
 import ./progress { Progress }
@@ -66,7 +67,10 @@ pub live can_show = @puzzle is not none and @game.phase() == :resting
 pub live is_solved = @score is some(it) and it.is_perfect()
 pub live can_slide = @game.can_slide() and not @is_solved and not @is_showing
 pub live can_undo = not @slides.is_empty() and not @is_showing
-pub live has_hint = not @is_solved and not @is_showing and @hints_taken < 2 * @recording.size
+
+pub live has_hint =
+  not @is_solved and not @is_showing and @hints_taken < hints.count(@recording.size)
+
 pub live planned_path = @plan.path(@board.studs)
 
 pub live medal: Medal? = saved_medals.ledger.medal_on(try scored_name(@source))

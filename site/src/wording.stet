@@ -28,9 +28,7 @@ pub fn hint_text(recording: [Slide], index: Size, hints_taken: Size) -> Text? {
   }
 }
 
-// The hints go through the slides in turn, twice.
 pub fn newest_hint_text(recording: [Slide], hints_taken: Size) -> Text? {
-  if hints_taken == 0 { return none }
-  index = (hints_taken - 1) % recording.size
+  index = try hints.newest_index(recording.size, hints_taken)
   "Hint: {try hint_text(recording, index, hints_taken)} (slide {index + 1})"
 }
