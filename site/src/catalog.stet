@@ -4,8 +4,10 @@ import ./board { Board, Layout }
 import ./puzzle { Puzzle, Recording }
 import ./slide { Slide }
 
-// A best score is saved under the level's title.
 pub data Level { title: Text, layout: Layout, scuffs_per_slide: Size, recording: Recording }
+
+// What a level is saved under. So a new title would lose everyone's try, best score and medal.
+pub fn Level.name(self) -> Text { @title }
 
 // The slides are played as the page is built, since playing them all takes a browser about a
 // second.

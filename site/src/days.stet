@@ -32,5 +32,5 @@ pub fn puzzle_for(day: Date) -> Puzzle {
   code.decode(entry) else panic("the almanac has no puzzle for {day}")
 }
 
-// What a day's try and score are saved under, as a level's are under its title.
+// What a day is saved under.
 pub fn name_of(day: Date) -> Text { "{day}" }

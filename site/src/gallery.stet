@@ -6,7 +6,8 @@ import ./medal_view { MedalBadge }
 import ./panel { Panel }
 import ./puzzle { max_slides }
 import ./saved_medals
-import ./session { Source }
+import ./session
+import ./sources { Source }
 
 pub view Gallery(on.close) {
   fn pick(source: Source) {
@@ -33,7 +34,7 @@ pub view Gallery(on.close) {
 }
 
 view Tile(index: Int, level: Level, on.pick) {
-  live standing = match session.progress.bests.get(level.title) {
+  live standing = match session.progress.bests.get(level.name()) {
     some(best) if best.is_perfect() => "Solved"
     some(best) => "Best: {best.matches} of {best.total}"
     none => "Not tried"
@@ -41,13 +42,13 @@ view Tile(index: Int, level: Level, on.pick) {
 
   <button
     class="plain tile"
-    class.solved={session.progress.is_solved(level.title)}
+    class.solved={session.progress.is_solved(level.name())}
     aria-current={session.source == :level(index)}
     on.click={on.pick()}
   >
     <span aria-hidden="true"><Picture puzzle={puzzles[index]}/></span>
     <strong>"{index + 1}. {level.title}"</strong>
-    if saved_medals.ledger.medal_on(level.title) is some(medal) {
+    if saved_medals.ledger.medal_on(level.name()) is some(medal) {
       <small><MedalBadge medal={medal}/></small>
     } else {
       <small class="standing">{@standing}</small>

@@ -1,5 +1,5 @@
-// The medal that a win earns, and the hints that count against it. Puzzles go by the names that
-// their scores are saved under.
+// The medal that a win earns, and the hints that count against it. A puzzle goes by its name, which
+// sources.stet gives.
 import json { Json }
 import time { Date }
 import ./hints { hint_on }

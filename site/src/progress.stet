@@ -1,4 +1,4 @@
-// The player's best score on each level, by the level's title. A day counts as a level here.
+// The player's best score on each level and day, by its name, which sources.stet gives.
 import json { Json }
 import ./compass { Score }
 
@@ -11,31 +11,31 @@ spec fn is_no_worse(best: Score, other: Score) -> Bool {
   best.matches == best.total or best.matches >= other.matches
 }
 
-pub fn Progress.note(edit self, title: Str, score: Score) {
-  claim @bests.get(title) is some(best) and is_no_worse(best, score)
-  claim @bests.get(title) == score or @bests.get(title) == old @bests.get(title)
+pub fn Progress.note(edit self, name: Str, score: Score) {
+  claim @bests.get(name) is some(best) and is_no_worse(best, score)
+  claim @bests.get(name) == score or @bests.get(name) == old @bests.get(name)
 
-  // A worse try never costs anyone a score that they've earned, on this level or another.
-  claim every level, earned in old @bests {
-    @bests.get(level) is some(best) and is_no_worse(best, earned)
+  // A worse try never costs anyone a score that they've earned, on this puzzle or another.
+  claim every puzzle, earned in old @bests {
+    @bests.get(puzzle) is some(best) and is_no_worse(best, earned)
   }
 
-  // No other level gains a score, or has its score changed.
-  claim every level: Text { level == title or @bests.get(level) == old @bests.get(level) }
+  // No other puzzle gains a score, or has its score changed.
+  claim every other: Text { other == name or @bests.get(other) == old @bests.get(other) }
 
-  // A level is solved by a win, by nothing else, and for good.
-  claim @is_solved(title) == (old @is_solved(title) or score.matches == score.total)
+  // A puzzle is solved by a win, by nothing else, and for good.
+  claim @is_solved(name) == (old @is_solved(name) or score.matches == score.total)
 
-  if @is_solved(title) { return }
-  if @bests.get(title) is some(best) and best.matches >= score.matches and not score.is_perfect() {
+  if @is_solved(name) { return }
+  if @bests.get(name) is some(best) and best.matches >= score.matches and not score.is_perfect() {
     return
   }
 
-  @bests[title] = score
+  @bests[name] = score
 }
 
-pub fn Progress.is_solved(self, title: Str) -> Bool {
-  claim result == (@bests.get(title) is some(best) and best.matches == best.total)
+pub fn Progress.is_solved(self, name: Str) -> Bool {
+  claim result == (@bests.get(name) is some(best) and best.matches == best.total)
 
-  @bests.get(title) is some(best) and best.is_perfect()
+  @bests.get(name) is some(best) and best.is_perfect()
 }

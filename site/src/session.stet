@@ -3,7 +3,7 @@ import router
 import storage
 import time { Date }
 import widgets/toasts
-import ./board { Board, Layout }
+import ./board { Board }
 import ./catalog { levels, puzzles }
 import ./code
 import ./days
@@ -17,6 +17,7 @@ import ./saved_medals
 import ./saved_tries
 import ./showing { Showing }
 import ./slide { Slide, tick_seconds, ticks_per_second }
+import ./sources { Source }
 import ./streak
 import ./today
 import ./tries { Try }
@@ -24,15 +25,12 @@ import ./winning_slides
 
 const first_plan = Slide { gate: 6 }
 
-// Where the game on the table came from.
-pub type Source = level(Int) | day(Date) | link(Puzzle) | free(Layout)
-
 live saved = storage.slot("progress", Progress {})
 pub live progress = @saved.value
 
 live patterns = storage.slot("patterns", Patterns {}, on.outside_change: follow_other_tab())
 
-// The title of the level that was last opened or played, in any tab.
+// The name of the level that was last opened or played, in any tab.
 live last_level = storage.slot("last_level", "", shows_notice: false)
 
 live linked = code.decode(router.query("puzzle") else "")
@@ -73,10 +71,10 @@ pub live has_hint =
 
 pub live planned_path = @plan.path(@board.studs)
 
-pub live medal: Medal? = saved_medals.ledger.medal_on(try scored_name(@source))
+pub live medal: Medal? = saved_medals.ledger.medal_on(try @source.name())
 
 // This is none unless the next hint would lower the medal.
-pub live medal_after_hint: Medal? = if @has_hint and scored_name(@source) is some(name) {
+pub live medal_after_hint: Medal? = if @has_hint and @source.name() is some(name) {
   saved_medals.ledger.lowered_by_hint(name, @recording.size, @hints_taken)
 } else {
   none
@@ -84,7 +82,7 @@ pub live medal_after_hint: Medal? = if @has_hint and scored_name(@source) is som
 
 // This is none unless watching would lower the medal.
 pub live medal_after_showing: Medal? =
-  saved_medals.ledger.lowered_by_showing(try scored_name(@source), @recording.size, @hints_taken)
+  saved_medals.ledger.lowered_by_showing(try @source.name(), @recording.size, @hints_taken)
 
 pub live scuffs_per_slide = if @source is :level(index) {
   levels[index].scuffs_per_slide
@@ -104,7 +102,7 @@ pub live next_puzzle: Source? = match @source {
 // The search wraps round, to pick up levels that were skipped.
 fn unsolved_level(from: Int) -> Int? {
   order = List.filled_by(levels.size, i => (from + i) % levels.size)
-  try order.first_where(index => not @progress.is_solved(levels[index].title))
+  try order.first_where(index => not @progress.is_solved(levels[index].name()))
 }
 
 fn addressed_source() -> Source {
@@ -114,7 +112,7 @@ fn addressed_source() -> Source {
   }
 
   last = @last_level.value
-  if levels.find_where(level => level.title == last) is some(index)
+  if levels.find_where(level => level.name() == last) is some(index)
       and not @progress.is_solved(last) {
     return :level(index)
   }
@@ -135,7 +133,7 @@ fn has_address(it: Source) -> Bool { it is :link(_) | :day(_) }
 task remember_level {
   restart on @source, @slides, @hints_taken
 
-  if @source is :level(index) { @last_level.set(levels[index].title) }
+  if @source is :level(index) { @last_level.set(levels[index].name()) }
 }
 
 task explain_broken_link {
@@ -175,17 +173,8 @@ fn resumed_game(from: Source, on_puzzle: Puzzle) -> Game {
   Game(on_puzzle, slides: kept_try(from, on_puzzle).slides)
 }
 
-// The name that a score and a medal are saved under. Links and free play earn neither.
-fn scored_name(from: Source) -> Text? {
-  match from {
-    :level(index) => levels[index].title
-    :day(day) => days.name_of(day)
-    :link(_) | :free(_) => none
-  }
-}
-
 // All links share one name.
-fn try_name(from: Source) -> Text { scored_name(from) else "link" }
+fn try_name(from: Source) -> Text { from.name() else "link" }
 
 fn kept_try(from: Source, on_puzzle: Puzzle) -> Try {
   tries.resumed(on_puzzle, saved_tries.load(try_name(from)))
@@ -208,7 +197,7 @@ fn own_try(on_puzzle: Puzzle) -> Try {
 // Hints count against a medal even after the try has lost them. Those of a try from before there
 // were medals are written nowhere else, so they're noted before it goes.
 fn replace_try(latest: Try) {
-  if scored_name(@source) is some(name) {
+  if @source.name() is some(name) {
     saved_medals.note_hints(name, max(@hints_taken, hints_kept(@source)))
   }
 
@@ -301,7 +290,7 @@ pub fn start_showing() {
   if not @can_show { return }
 
   @showing = Showing(@puzzle else return)
-  if scored_name(@source) is some(name) { saved_medals.note_showing(name, @recording.size) }
+  if @source.name() is some(name) { saved_medals.note_showing(name, @recording.size) }
 }
 
 pub fn end_showing() { @showing = none }
@@ -345,7 +334,7 @@ fn judge() {
   // A win stays on show, but its puzzle next opens bare.
   if @is_solved and is_kept() and @puzzle is some(won) { replace_try(Try(won)) }
 
-  name = scored_name(@source) else return
+  name = @source.name() else return
   if @is_solved { winning_slides.count_win(name, @recording.size) }
   @saved.change(it => it.note(name, earned))
 }
