@@ -18,7 +18,7 @@ var shows_gallery = false
 var shows_help = false
 
 fn show_gallery() {
-  _ = today.read_clock()
+  today.catch_up()
   @shows_gallery = true
 }
 

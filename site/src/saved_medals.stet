@@ -5,6 +5,7 @@ import storage
 import time { Date }
 import widgets/toasts
 import ./medals { Ledger, Win }
+import ./today
 
 // This also has whatever the browser refused to save.
 pub var ledger = caught_up(Ledger())
@@ -58,4 +59,9 @@ pub fn note_win(name: Str, slide_count: Size, won_on: Date) {
   if not Storage.set(:local, key, json.encode(@ledger.wins[name])) {
     toasts.show("This browser won't save your medal, so a reload would lose it.", kind: :warning)
   }
+}
+
+pub fn note_win_today(name: Str, slide_count: Size) {
+  today.catch_up()
+  note_win(name, slide_count, today.date)
 }

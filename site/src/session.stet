@@ -1,7 +1,6 @@
 // The game that's on the table, and what the player can do to it.
 import router
 import storage
-import time { Date }
 import widgets/toasts
 import ./board { Board }
 import ./catalog { levels, puzzles }
@@ -11,6 +10,7 @@ import ./game { Game, Slides }
 import ./hints
 import ./medals { Medal }
 import ./patterns { Patterns }
+import ./presence
 import ./progress { Progress }
 import ./puzzle { Puzzle }
 import ./saved_medals
@@ -107,7 +107,7 @@ fn unsolved_level(from: Int) -> Int? {
 
 fn addressed_source() -> Source {
   if @linked is some(shared) { return :link(shared) }
-  if @asked_day is some(text) and days.availability(text, today.local_date()) is :out(day) {
+  if @asked_day is some(text) and days.availability(text, today.date) is :out(day) {
     return :day(day)
   }
 
@@ -123,6 +123,11 @@ fn addressed_source() -> Source {
 // Back and Forward lead to a link or a day, and away from one.
 task follow_address {
   restart on @linked, @asked_day
+
+  if @asked_day is some(text) {
+    today.catch_up()
+    explain(days.availability(text, today.date))
+  }
 
   addressed = addressed_source()
   if has_address(addressed) or has_address(@source) { put_on_table(addressed) }
@@ -142,22 +147,13 @@ task explain_broken_link {
   }
 }
 
-task explain_missing_day {
-  restart on @asked_day
-
-  _ = day_if_out(@asked_day else return)
-}
-
-// If the day can't be played, this tells the player why.
-fn day_if_out(text: Str) -> Date? {
-  reason = match days.availability(text, today.read_clock()) {
-    :out(day) => return day
-    :not_out_yet => "That day's puzzle isn't out yet."
-    :no_such_day => "There's no puzzle for that day."
+// If a day can't be played, this tells the player why.
+fn explain(availability: days.Availability) {
+  match availability {
+    :out(_) => {}
+    :not_out_yet => toasts.show("That day's puzzle isn't out yet.", kind: :warning)
+    :no_such_day => toasts.show("There's no puzzle for that day.", kind: :warning)
   }
-
-  toasts.show(reason, kind: :warning)
-  none
 }
 
 fn new_game(from: Source) -> Game {
@@ -242,7 +238,10 @@ pub fn open(next: Source) {
 }
 
 // A device whose clock says that it's before 2027 has no puzzle for today.
-pub fn open_today() { open(:day(day_if_out("{today.read_clock()}") else return)) }
+pub fn open_today() {
+  today.catch_up()
+  if today.date < days.first_day { explain(:no_such_day) } else { open(:day(today.date)) }
+}
 
 fn put_on_table(next: Source) {
   if next == @source { return }
@@ -299,7 +298,7 @@ pub fn end_showing() { @showing = none }
 task end_showing_on_leaving {
   run while @is_showing
 
-  await Window.wait_for(["pagehide"])
+  await presence.wait_for_leaving()
   end_showing()
 }
 
@@ -335,8 +334,17 @@ fn judge() {
   if @is_solved and is_kept() and @puzzle is some(won) { replace_try(Try(won)) }
 
   name = @source.name() else return
-  if @is_solved { winning_slides.count_win(name, @recording.size) }
+  if @is_solved { count_win(name) }
   @saved.change(it => it.note(name, earned))
+}
+
+// The streak needs a day's win to have the date of its slide. Nothing goes by a level's date.
+fn count_win(name: Str) {
+  if @source is :day(_) {
+    winning_slides.count_win(name, @recording.size)
+  } else {
+    saved_medals.note_win_today(name, @recording.size)
+  }
 }
 
 pub fn undo() { rewind(max(0, @slides.size - 1)) }

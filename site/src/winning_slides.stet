@@ -4,6 +4,7 @@
 import json { Json }
 import storage
 import time { Date }
+import ./presence
 import ./puzzle { max_slides }
 import ./saved_medals
 import ./today
@@ -32,13 +33,8 @@ fn save(slides: [WinningSlide]) {
 }
 
 pub fn begin(name: Str, slide_count: Size, lasts: Duration) {
-  it = WinningSlide {
-    name,
-    slide_count,
-    made_on: today.read_clock(),
-    due: Clock.now() + lasts + slack,
-  }
-
+  today.catch_up()
+  it = WinningSlide { name, slide_count, made_on: today.date, due: Clock.now() + lasts + slack }
   save(saved() + [it])
   @playing = it
 }
@@ -55,7 +51,7 @@ pub fn leave() {
   count_win(it.name, it.slide_count)
 }
 
-// A win with no slide here, such as one from a try that an older page saved, goes by today.
+// Counts a day's win, whichever tab its slide was made in.
 pub fn count_win(name: Str, slide_count: Size) {
   var slides = saved()
   if @playing is some(it) { slides.push(it) }
@@ -63,16 +59,18 @@ pub fn count_win(name: Str, slide_count: Size) {
 
   // This comes first, since it makes room for the win if storage is full.
   for it in slides { forget(it) }
-  saved_medals.note_win(
-    name,
-    slide_count,
-    slides.map(it => it.made_on).min() else today.read_clock(),
-  )
+
+  // Two tabs may each have a slide, on either side of midnight, and the day was first won by the
+  // earlier. There's none for a try that a page saved before slides had dates.
+  match slides.map(it => it.made_on).min() {
+    some(earliest) => saved_medals.note_win(name, slide_count, earliest)
+    none => saved_medals.note_win_today(name, slide_count)
+  }
 }
 
 task leave_with_the_page {
   loop {
-    await Window.wait_for(["pagehide"])
+    await presence.wait_for_leaving()
     leave()
   }
 }
@@ -94,6 +92,6 @@ live other_tabs = storage.watch(storage_key, on.outside_change: count_overdue())
 task count_on_return {
   loop {
     count_overdue()
-    await Window.wait_for(["visibilitychange", "focus", "pageshow"])
+    await presence.wait_for_return()
   }
 }
