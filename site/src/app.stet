@@ -8,6 +8,7 @@ import ./gallery { Gallery }
 import ./goal { Goal }
 import ./help { Help }
 import ./keys
+import ./navigation
 import ./session
 import ./sharing { ShareLink }
 import ./status { SlideList, Status }
@@ -48,7 +49,7 @@ view Masthead() {
     <Tool
       label="Today"
       aria-description={if session.is_today_won { none } else { "Not won yet" }}
-      on.click={session.open_today()}
+      on.click={navigation.open_today()}
     >
       <Icon name={icons.calendar}/>
       if not session.is_today_won { <i class="mark"></i> }
@@ -57,7 +58,7 @@ view Masthead() {
     <Tool
       label="Free play"
       disabled={session.source is :free(_)}
-      on.click={session.open(:free(session.board.layout))}
+      on.click={navigation.open(:free(session.board.layout))}
     >
       <Icon name={icons.sparkles}/>
     </Tool>

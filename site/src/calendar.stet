@@ -4,6 +4,7 @@ import time { Date, YearMonth }
 import ./days { first_day, name_of }
 import ./medal_view { MedalBadge }
 import ./saved_medals
+import ./saved_scores
 import ./session
 import ./today
 import ./wording { day_text, month_text, streak_text }
@@ -51,7 +52,7 @@ pub view Calendar(on.pick: Date) {
 
 view Day(day: Date, on.pick) {
   live medal = saved_medals.ledger.medal_on(name_of(day))
-  live best = session.progress.bests.get(name_of(day))
+  live best = saved_scores.progress.bests.get(name_of(day))
   live label = match (@medal, @best) {
     (some(medal), _) => "{day_text(day)}, {medal.label}"
     (none, some(best)) => "{day_text(day)}, best: {best.matches} of {best.total}"

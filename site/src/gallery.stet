@@ -3,15 +3,17 @@ import ./calendar { Calendar }
 import ./catalog { Level, levels, puzzles }
 import ./field { Picture }
 import ./medal_view { MedalBadge }
+import ./navigation
 import ./panel { Panel }
 import ./puzzle { max_slides }
 import ./saved_medals
+import ./saved_scores
 import ./session
 import ./sources { Source }
 
 pub view Gallery(on.close) {
   fn pick(source: Source) {
-    session.open(source)
+    navigation.open(source)
     on.close()
   }
 
@@ -34,7 +36,7 @@ pub view Gallery(on.close) {
 }
 
 view Tile(index: Int, level: Level, on.pick) {
-  live standing = match session.progress.bests.get(level.name()) {
+  live standing = match saved_scores.progress.bests.get(level.name()) {
     some(best) if best.is_perfect() => "Solved"
     some(best) => "Best: {best.matches} of {best.total}"
     none => "Not tried"
@@ -42,7 +44,7 @@ view Tile(index: Int, level: Level, on.pick) {
 
   <button
     class="plain tile"
-    class.solved={session.progress.is_solved(level.name())}
+    class.solved={saved_scores.progress.is_solved(level.name())}
     aria-current={session.source == :level(index)}
     on.click={on.pick()}
   >

@@ -3,6 +3,7 @@ import ./board { Layout }
 import ./catalog { levels }
 import ./double_press { SinglePressButton }
 import ./field { Picture }
+import ./navigation
 import ./puzzle { Puzzle }
 import ./session
 import ./sharing
@@ -69,7 +70,7 @@ view FreePlay() {
     <h2>"Free play"</h2>
     <label>
       "Table"
-      <select value={session.board.layout} on.change={session.open(:free(value))}>
+      <select value={session.board.layout} on.change={navigation.open(:free(value))}>
         for layout in Layout.all { <option value={layout.name}>{layout.title}</option> }
       </select>
     </label>

@@ -1,19 +1,17 @@
 // The game that's on the table, and what the player can do to it.
-import router
 import storage
-import widgets/toasts
+import ./address
 import ./board { Board }
 import ./catalog { levels, puzzles }
-import ./code
 import ./days
 import ./game { Game, Slides }
 import ./hints
 import ./medals { Medal }
 import ./patterns { Patterns }
 import ./presence
-import ./progress { Progress }
 import ./puzzle { Puzzle }
 import ./saved_medals
+import ./saved_scores
 import ./saved_tries
 import ./showing { Showing }
 import ./slide { Slide, tick_seconds, ticks_per_second }
@@ -25,18 +23,9 @@ import ./winning_slides
 
 const first_plan = Slide { gate: 6 }
 
-live saved = storage.slot("progress", Progress {})
-pub live progress = @saved.value
-
 live patterns = storage.slot("patterns", Patterns {}, on.outside_change: follow_other_tab())
 
-// The name of the level that was last opened or played, in any tab.
-live last_level = storage.slot("last_level", "", shows_notice: false)
-
-live linked = code.decode(router.query("puzzle") else "")
-live asked_day = if router.query("puzzle") is none { router.query("day") } else { none }
-
-pub var source = addressed_source()
+pub var source = address.source()
 var game = new_game(@source)
 
 // While there's one, it has the table, and the player's game waits as it is.
@@ -92,69 +81,6 @@ pub live scuffs_per_slide = if @source is :level(index) {
 
 pub live streak_days = streak.streak(saved_medals.ledger, today.date)
 pub live is_today_won = streak.is_won(saved_medals.ledger, today.date)
-
-pub live next_puzzle: Source? = match @source {
-  :day(_) => :day(try streak.latest_unwon(saved_medals.ledger, today.date))
-  :level(index) => :level(try unsolved_level(from: index + 1))
-  :link(_) | :free(_) => :level(try unsolved_level(from: 0))
-}
-
-// The search wraps round, to pick up levels that were skipped.
-fn unsolved_level(from: Int) -> Int? {
-  order = List.filled_by(levels.size, i => (from + i) % levels.size)
-  try order.first_where(index => not @progress.is_solved(levels[index].name()))
-}
-
-fn addressed_source() -> Source {
-  if @linked is some(shared) { return :link(shared) }
-  if @asked_day is some(text) and days.availability(text, today.date) is :out(day) {
-    return :day(day)
-  }
-
-  last = @last_level.value
-  if levels.find_where(level => level.name() == last) is some(index)
-      and not @progress.is_solved(last) {
-    return :level(index)
-  }
-
-  :level(unsolved_level(from: 0) else 0)
-}
-
-// Back and Forward lead to a link or a day, and away from one.
-task follow_address {
-  restart on @linked, @asked_day
-
-  if @asked_day is some(text) {
-    today.catch_up()
-    explain(days.availability(text, today.date))
-  }
-
-  addressed = addressed_source()
-  if has_address(addressed) or has_address(@source) { put_on_table(addressed) }
-}
-
-fn has_address(it: Source) -> Bool { it is :link(_) | :day(_) }
-
-task remember_level {
-  restart on @source, @slides, @hints_taken
-
-  if @source is :level(index) { @last_level.set(levels[index].name()) }
-}
-
-task explain_broken_link {
-  if router.query("puzzle") is not none and @source is not :link(_) {
-    toasts.show("That link has no puzzle in it, so here's one of ours.", kind: :warning)
-  }
-}
-
-// If a day can't be played, this tells the player why.
-fn explain(availability: days.Availability) {
-  match availability {
-    :out(_) => {}
-    :not_out_yet => toasts.show("That day's puzzle isn't out yet.", kind: :warning)
-    :no_such_day => toasts.show("There's no puzzle for that day.", kind: :warning)
-  }
-}
 
 fn new_game(from: Source) -> Game {
   match from {
@@ -222,28 +148,7 @@ fn follow_other_tab() {
   }
 }
 
-pub fn open(next: Source) {
-  if next == @source { return }
-
-  address: Href = if next is :day(day) { "/?day={day}" } else { "/" }
-
-  // Once the player has moved on from a link, Back returns to it and a reload doesn't.
-  if @source is :link(_) {
-    router.step(address)
-  } else if next is :day(_) or router.query("puzzle") is not none or @asked_day is not none {
-    router.replace(address)
-  }
-
-  put_on_table(next)
-}
-
-// A device whose clock says that it's before 2027 has no puzzle for today.
-pub fn open_today() {
-  today.catch_up()
-  if today.date < days.first_day { explain(:no_such_day) } else { open(:day(today.date)) }
-}
-
-fn put_on_table(next: Source) {
+pub fn put_on_table(next: Source) {
   if next == @source { return }
 
   winning_slides.leave()
@@ -335,7 +240,7 @@ fn judge() {
 
   name = @source.name() else return
   if @is_solved { count_win(name) }
-  @saved.change(it => it.note(name, earned))
+  saved_scores.note(name, earned)
 }
 
 // The streak needs a day's win to have the date of its slide. Nothing goes by a level's date.

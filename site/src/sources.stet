@@ -16,3 +16,5 @@ pub fn Source.name(self) -> Text? {
     :link(_) | :free(_) => none
   }
 }
+
+pub fn Source.has_address(self) -> Bool { self is :link(_) | :day(_) }

@@ -2,6 +2,7 @@
 import ./clues
 import ./coaching { standing }
 import ./medal_view { MedalBadge }
+import ./navigation
 import ./puzzle { max_slides }
 import ./session
 import ./sharing
@@ -82,8 +83,8 @@ pub view Status() {
     if session.phase != :resting {
       <button class="small" on.click={session.skip_ahead()}>"Skip ahead"</button>
     }
-    if session.is_solved and session.next_puzzle is some(next) {
-      <button class="primary" autofocus on.click={session.open(next)}>"Next puzzle"</button>
+    if session.is_solved and navigation.next_puzzle is some(next) {
+      <button class="primary" autofocus on.click={navigation.open(next)}>"Next puzzle"</button>
     }
   </div>
 }
