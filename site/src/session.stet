@@ -2,6 +2,7 @@
 import storage
 import ./address
 import ./board { Board }
+import ./bookkeeping
 import ./catalog { levels, puzzles }
 import ./days
 import ./game { Game, Slides }
@@ -11,14 +12,12 @@ import ./patterns { Patterns }
 import ./presence
 import ./puzzle { Puzzle }
 import ./saved_medals
-import ./saved_scores
 import ./saved_tries
 import ./showing { Showing }
-import ./slide { Slide, tick_seconds, ticks_per_second }
+import ./slide { Slide, tick_seconds }
 import ./sources { Source }
 import ./streak
 import ./today
-import ./tries { Try }
 import ./winning_slides
 
 const first_plan = Slide { gate: 6 }
@@ -33,7 +32,7 @@ var showing: Showing? = none
 
 // The slide that's being lined up.
 pub var plan = first_plan
-pub var hints_taken = hints_kept(@source)
+pub var hints_taken = resumed_hints(@source, @game.puzzle)
 
 pub fn on_table() -> Game {
   if @showing is some(it) { it.game } else { @game }
@@ -92,44 +91,11 @@ fn new_game(from: Source) -> Game {
 }
 
 fn resumed_game(from: Source, on_puzzle: Puzzle) -> Game {
-  Game(on_puzzle, slides: kept_try(from, on_puzzle).slides)
+  Game(on_puzzle, slides: saved_tries.to_resume(from, on_puzzle).slides)
 }
 
-// All links share one name.
-fn try_name(from: Source) -> Text { from.name() else "link" }
-
-fn kept_try(from: Source, on_puzzle: Puzzle) -> Try {
-  tries.resumed(on_puzzle, saved_tries.load(try_name(from)))
-}
-
-fn hints_kept(from: Source) -> Size { kept_try(from, @game.puzzle else return 0).hints_taken }
-
-// Only a change is saved, so a tab that merely opens or leaves a puzzle erases nothing.
-fn keep_try() { replace_try(own_try(@puzzle else return)) }
-
-fn keep_hint() {
-  on_puzzle = @puzzle else return
-  replace_try(tries.after_hint(on_puzzle, own_try(on_puzzle), saved_tries.load(try_name(@source))))
-}
-
-fn own_try(on_puzzle: Puzzle) -> Try {
-  Try(on_puzzle, slides: Slides(@slides), hints_taken: @hints_taken)
-}
-
-// Hints count against a medal even after the try has lost them. Those of a try from before there
-// were medals are written nowhere else, so they're noted before it goes.
-fn replace_try(latest: Try) {
-  if @source.name() is some(name) {
-    saved_medals.note_hints(name, max(@hints_taken, hints_kept(@source)))
-  }
-
-  saved_tries.save(try_name(@source), latest)
-}
-
-// It takes a slide or a hint for a link to replace the one that's kept. An undo or a win doesn't.
-fn is_kept() -> Bool {
-  :link(shared) = @source else return true
-  saved_tries.load(try_name(@source)) is some(it) and it.is_on(shared)
+fn resumed_hints(from: Source, on_puzzle: Puzzle?) -> Size {
+  saved_tries.to_resume(from, on_puzzle else return 0).hints_taken
 }
 
 // Whatever changes the slides in free play, they're saved.
@@ -156,7 +122,7 @@ pub fn put_on_table(next: Source) {
   @game = new_game(next)
   @showing = none
   @plan = first_plan
-  @hints_taken = hints_kept(next)
+  @hints_taken = resumed_hints(next, @game.puzzle)
 }
 
 pub fn take_hint() {
@@ -165,7 +131,7 @@ pub fn take_hint() {
   if not @has_hint { return }
 
   @hints_taken += 1
-  keep_hint()
+  bookkeeping.note_hint(@source, @game, @hints_taken)
 }
 
 pub fn line_up(slide: Slide) {
@@ -180,11 +146,7 @@ pub fn launch() {
   if not @can_slide { return }
 
   @game.slide(@plan)
-  keep_try()
-  if @source is :day(day) and @game.will_win() {
-    lasts = 1s * @game.ticks_left / ticks_per_second
-    winning_slides.begin(days.name_of(day), @recording.size, lasts)
-  }
+  bookkeeping.note_slide(@source, @game, @hints_taken)
 }
 
 pub fn start_showing() {
@@ -233,23 +195,7 @@ fn judge() {
   // Only this scores what's on the table, so watching can't win.
   proved require @showing is none
 
-  earned = @score else return
-
-  // A win stays on show, but its puzzle next opens bare.
-  if @is_solved and is_kept() and @puzzle is some(won) { replace_try(Try(won)) }
-
-  name = @source.name() else return
-  if @is_solved { count_win(name) }
-  saved_scores.note(name, earned)
-}
-
-// The streak needs a day's win to have the date of its slide. Nothing goes by a level's date.
-fn count_win(name: Str) {
-  if @source is :day(_) {
-    winning_slides.count_win(name, @recording.size)
-  } else {
-    saved_medals.note_win_today(name, @recording.size)
-  }
+  bookkeeping.note_score(@source, @game, @hints_taken)
 }
 
 pub fn undo() { rewind(max(0, @slides.size - 1)) }
@@ -264,8 +210,7 @@ fn rewind(kept: Size) {
 
   @plan = @slides.get(kept) else return
   @game.rewind(kept)
-  winning_slides.take_back()
-  if is_kept() { keep_try() }
+  bookkeeping.note_undo(@source, @game, @hints_taken)
 }
 
 task keep_time {
