@@ -1,9 +1,11 @@
 // The Passing Magnet: slide a magnet over compass needles, and leave them as they're pictured.
 import icons { Icon }
 import widgets/toasts
+import ./awards
 import ./chimes
 import ./controls { Controls }
 import ./double_press { Shield }
+import ./frame_clock  // Nothing calls it, but its task starts with the page.
 import ./gallery { Gallery }
 import ./goal { Goal }
 import ./help { Help }
@@ -48,11 +50,11 @@ view Masthead() {
     <h1>"The Passing Magnet"</h1>
     <Tool
       label="Today"
-      aria-description={if session.is_today_won { none } else { "Not won yet" }}
+      aria-description={if awards.is_today_won { none } else { "Not won yet" }}
       on.click={navigation.open_today()}
     >
       <Icon name={icons.calendar}/>
-      if not session.is_today_won { <i class="mark"></i> }
+      if not awards.is_today_won { <i class="mark"></i> }
     </Tool>
     <Tool label="Puzzles" on.click={show_gallery()}><Icon name={icons.layout_grid}/></Tool>
     <Tool

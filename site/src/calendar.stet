@@ -1,6 +1,7 @@
 // The days, a month at a time, and the streak.
 import icons { Icon }
 import time { Date, YearMonth }
+import ./awards
 import ./days { first_day, name_of }
 import ./medal_view { MedalBadge }
 import ./saved_medals
@@ -23,7 +24,7 @@ pub view Calendar(on.pick: Date) {
   <section class="calendar" aria-label="Calendar">
     <div class="month">
       <h3 aria-live="polite">{month_text(@month)}</h3>
-      <p class="streak">{streak_text(session.streak_days)}</p>
+      <p class="streak">{streak_text(awards.streak_days)}</p>
       <button
         class="ghost icon"
         aria-label="Previous month"

@@ -1,10 +1,17 @@
 // What the table tells the player: the scuffs on its glass, and which needles don't match.
+import ./catalog { levels }
 import ./field { Miss }
 import ./scuffs { Scuff, Track }
 import ./session
 import ./svg
 
-live tracks = session.recording.map(it => Track(it, session.board.studs, session.scuffs_per_slide))
+live scuffs_per_slide = if session.source is :level(index) {
+  levels[index].scuffs_per_slide
+} else {
+  4
+}
+
+live tracks = session.recording.map(it => Track(it, session.board.studs, @scuffs_per_slide))
 
 live tracks_left = scuffs.tracks_left(@tracks, session.slides)
 

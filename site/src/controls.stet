@@ -1,5 +1,6 @@
 // The settings of the next slide, and the buttons that make it or take it back.
 import icons { Icon }
+import ./awards
 import ./double_press { SinglePressButton }
 import ./session
 import ./slide { Pace, Slide, Spin, max_aim }
@@ -33,7 +34,7 @@ view HintNotes() {
       <p class="newest-hint">{hint}</p>
     }
     <small id="hint-cost" class="cost">
-      if session.medal_after_hint is some(medal) { "Next hint: {medal.label} at best" }
+      if awards.medal_after_hint is some(medal) { "Next hint: {medal.label} at best" }
     </small>
   </div>
 }

@@ -1,4 +1,5 @@
 // The picture to match, and how near the table is to it. In free play, it's the picture being made.
+import ./awards
 import ./board { Layout }
 import ./catalog { levels }
 import ./double_press { SinglePressButton }
@@ -55,7 +56,7 @@ view ShowMe() {
       if session.is_showing { "Done" } else { "Show me" }
     </SinglePressButton>
     <small id="showing-cost">
-      if session.medal_after_showing is some(medal) { "{medal.label} at best" }
+      if awards.medal_after_showing is some(medal) { "{medal.label} at best" }
     </small>
   </div>
 }

@@ -1,28 +1,22 @@
 // The game that's on the table, and what the player can do to it.
-import storage
 import ./address
 import ./board { Board }
 import ./bookkeeping
-import ./catalog { levels, puzzles }
+import ./catalog { puzzles }
 import ./days
-import ./game { Game, Slides }
+import ./game { Game }
 import ./hints
-import ./medals { Medal }
-import ./patterns { Patterns }
 import ./presence
 import ./puzzle { Puzzle }
 import ./saved_medals
+import ./saved_patterns
 import ./saved_tries
 import ./showing { Showing }
-import ./slide { Slide, tick_seconds }
+import ./slide { Slide }
 import ./sources { Source }
-import ./streak
-import ./today
 import ./winning_slides
 
 const first_plan = Slide { gate: 6 }
-
-live patterns = storage.slot("patterns", Patterns {}, on.outside_change: follow_other_tab())
 
 pub var source = address.source()
 var game = new_game(@source)
@@ -59,34 +53,12 @@ pub live has_hint =
 
 pub live planned_path = @plan.path(@board.studs)
 
-pub live medal: Medal? = saved_medals.ledger.medal_on(try @source.name())
-
-// This is none unless the next hint would lower the medal.
-pub live medal_after_hint: Medal? = if @has_hint and @source.name() is some(name) {
-  saved_medals.ledger.lowered_by_hint(name, @recording.size, @hints_taken)
-} else {
-  none
-}
-
-// This is none unless watching would lower the medal.
-pub live medal_after_showing: Medal? =
-  saved_medals.ledger.lowered_by_showing(try @source.name(), @recording.size, @hints_taken)
-
-pub live scuffs_per_slide = if @source is :level(index) {
-  levels[index].scuffs_per_slide
-} else {
-  4
-}
-
-pub live streak_days = streak.streak(saved_medals.ledger, today.date)
-pub live is_today_won = streak.is_won(saved_medals.ledger, today.date)
-
 fn new_game(from: Source) -> Game {
   match from {
     :level(index) => resumed_game(from, puzzles[index])
     :day(day) => resumed_game(from, days.puzzle_for(day))
     :link(shared) => resumed_game(from, shared)
-    :free(layout) => Game.free(Board(layout), slides: @patterns.value.left_on(layout))
+    :free(layout) => Game.free(Board(layout), slides: saved_patterns.left_on(layout))
   }
 }
 
@@ -96,22 +68,6 @@ fn resumed_game(from: Source, on_puzzle: Puzzle) -> Game {
 
 fn resumed_hints(from: Source, on_puzzle: Puzzle?) -> Size {
   saved_tries.to_resume(from, on_puzzle else return 0).hints_taken
-}
-
-// Whatever changes the slides in free play, they're saved.
-task keep_pattern {
-  restart on @slides
-
-  :free(layout) = @source else return
-  made = Slides(@slides)
-  if made != @patterns.value.left_on(layout) { @patterns.change(it => it.keep(layout, made)) }
-}
-
-// Otherwise this tab's next slide would be saved over the other's.
-fn follow_other_tab() {
-  if @source is :free(layout) and @slides != @patterns.value.left_on(layout) {
-    @game = new_game(@source)
-  }
 }
 
 pub fn put_on_table(next: Source) {
@@ -124,6 +80,9 @@ pub fn put_on_table(next: Source) {
   @plan = first_plan
   @hints_taken = resumed_hints(next, @game.puzzle)
 }
+
+// Takes up what another tab has saved.
+pub fn reload_game() { @game = new_game(@source) }
 
 pub fn take_hint() {
   claim if old @showing is not none { @hints_taken == old @hints_taken }
@@ -171,7 +130,7 @@ task end_showing_on_leaving {
 
 pub fn skip_ahead() { advance(on_table().ticks_left) }
 
-fn advance(ticks: Size) {
+pub fn advance(ticks: Size) {
   claim if old @showing is not none { identical(@game, old @game) }
 
   if @phase == :resting { return }
@@ -211,19 +170,4 @@ fn rewind(kept: Size) {
   @plan = @slides.get(kept) else return
   @game.rewind(kept)
   bookkeeping.note_undo(@source, @game, @hints_taken)
-}
-
-task keep_time {
-  run while @phase != :resting
-
-  var last_frame = await Window.next_frame(), ticks_owed = 0.0
-  loop {
-    now = await Window.next_frame()
-
-    // A hidden tab gets no frames, and the slide should wait there until the player is back.
-    ticks_owed += ((now - last_frame) / 1000.0).clamp(0.0, 0.25) / tick_seconds
-    last_frame = now
-    advance(Int(ticks_owed))
-    ticks_owed -= ticks_owed.floor()
-  }
 }

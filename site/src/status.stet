@@ -1,4 +1,5 @@
 // Says what's happening on the table, and lists the slides so far.
+import ./awards
 import ./clues
 import ./coaching { standing }
 import ./medal_view { MedalBadge }
@@ -70,10 +71,10 @@ pub view Status() {
   <div class="notice" class.solved={session.is_solved}>
     <div class="news" role="status">
       <p class="message">{@message}</p>
-      if session.is_solved and session.medal is some(medal) {
+      if session.is_solved and awards.medal is some(medal) {
         <p class="award">
           <MedalBadge medal={medal}/>
-          if session.source is :day(_) { <span>{streak_text(session.streak_days)}</span> }
+          if session.source is :day(_) { <span>{streak_text(awards.streak_days)}</span> }
         </p>
       }
     </div>
