@@ -4,6 +4,7 @@ import ./field { Miss }
 import ./scuffs { Scuff, Track }
 import ./session
 import ./svg
+import ./watching
 
 live scuffs_per_slide = if session.source is :level(index) {
   levels[index].scuffs_per_slide
@@ -24,7 +25,7 @@ fn is_lit(scuff: Scuff) -> Bool {
 }
 
 pub view Scuffs() {
-  if session.is_solved or session.is_showing { return }
+  if session.is_solved or watching.is_on { return }
 
   <g class="scuffs" class.dimmed={session.phase != :resting}>
     for i, scuff in @tracks_left.flat_map(track => track.scuffs) key i {

@@ -8,6 +8,7 @@ import ./navigation
 import ./puzzle { Puzzle }
 import ./session
 import ./sharing
+import ./watching
 import ./wording { day_text }
 
 pub view Goal() {
@@ -48,12 +49,12 @@ view ShowMe() {
   <div class="show-me">
     <SinglePressButton
       class="small"
-      class.primary={session.is_showing}
+      class.primary={watching.is_on}
       aria-describedby="showing-cost"
       disabled={not session.can_show}
-      on.press={if session.is_showing { session.end_showing() } else { session.start_showing() }}
+      on.press={if watching.is_on { watching.end() } else { session.start_showing() }}
     >
-      if session.is_showing { "Done" } else { "Show me" }
+      if watching.is_on { "Done" } else { "Show me" }
     </SinglePressButton>
     <small id="showing-cost">
       if awards.medal_after_showing is some(medal) { "{medal.label} at best" }

@@ -6,14 +6,13 @@ import ./catalog { puzzles }
 import ./days
 import ./game { Game }
 import ./hints
-import ./presence
 import ./puzzle { Puzzle }
 import ./saved_medals
 import ./saved_patterns
 import ./saved_tries
-import ./showing { Showing }
 import ./slide { Slide }
 import ./sources { Source }
+import ./watching
 import ./winning_slides
 
 const first_plan = Slide { gate: 6 }
@@ -21,15 +20,12 @@ const first_plan = Slide { gate: 6 }
 pub var source = address.source()
 var game = new_game(@source)
 
-// While there's one, it has the table, and the player's game waits as it is.
-var showing: Showing? = none
-
 // The slide that's being lined up.
 pub var plan = first_plan
 pub var hints_taken = resumed_hints(@source, @game.puzzle)
 
 pub fn on_table() -> Game {
-  if @showing is some(it) { it.game } else { @game }
+  if watching.showing is some(it) { it.game } else { @game }
 }
 
 // A game changes on every frame, so each view reads just the part that it draws.
@@ -42,14 +38,13 @@ pub live frame = on_table().frame()
 pub live phase = on_table().phase()
 pub live ticks_glided = on_table().ticks_glided()
 pub live score = on_table().score()
-pub live is_showing = @showing is not none
 pub live can_show = @puzzle is not none and @game.phase() == :resting
 pub live is_solved = @score is some(it) and it.is_perfect()
-pub live can_slide = @game.can_slide() and not @is_solved and not @is_showing
-pub live can_undo = not @slides.is_empty() and not @is_showing
+pub live can_slide = @game.can_slide() and not @is_solved and not watching.is_on
+pub live can_undo = not @slides.is_empty() and not watching.is_on
 
 pub live has_hint =
-  not @is_solved and not @is_showing and @hints_taken < hints.count(@recording.size)
+  not @is_solved and not watching.is_on and @hints_taken < hints.count(@recording.size)
 
 pub live planned_path = @plan.path(@board.studs)
 
@@ -76,7 +71,7 @@ pub fn put_on_table(next: Source) {
   winning_slides.leave()
   @source = next
   @game = new_game(next)
-  @showing = none
+  watching.end()
   @plan = first_plan
   @hints_taken = resumed_hints(next, @game.puzzle)
 }
@@ -85,7 +80,7 @@ pub fn put_on_table(next: Source) {
 pub fn reload_game() { @game = new_game(@source) }
 
 pub fn take_hint() {
-  claim if old @showing is not none { @hints_taken == old @hints_taken }
+  claim if old watching.showing is not none { @hints_taken == old @hints_taken }
 
   if not @has_hint { return }
 
@@ -94,13 +89,13 @@ pub fn take_hint() {
 }
 
 pub fn line_up(slide: Slide) {
-  claim if old @showing is not none { @plan == old @plan }
+  claim if old watching.showing is not none { @plan == old @plan }
 
   if @can_slide { @plan = slide }
 }
 
 pub fn launch() {
-  claim if old @showing is not none { identical(@game, old @game) }
+  claim if old watching.showing is not none { identical(@game, old @game) }
 
   if not @can_slide { return }
 
@@ -112,31 +107,18 @@ pub fn start_showing() {
   // All that it saves is the medal's cost.
   claim never uses Storage.set except [saved_medals.note_showing]
 
-  if not @can_show { return }
-
-  @showing = Showing(@puzzle else return)
-  if @source.name() is some(name) { saved_medals.note_showing(name, @recording.size) }
-}
-
-pub fn end_showing() { @showing = none }
-
-// A browser may keep the page as it is while another address is open, and return to it on Back.
-task end_showing_on_leaving {
-  run while @is_showing
-
-  await presence.wait_for_leaving()
-  end_showing()
+  if @can_show { watching.start(@source, @puzzle else return) }
 }
 
 pub fn skip_ahead() { advance(on_table().ticks_left) }
 
 pub fn advance(ticks: Size) {
-  claim if old @showing is not none { identical(@game, old @game) }
+  claim if old watching.showing is not none { identical(@game, old @game) }
 
   if @phase == :resting { return }
 
-  if edit @showing is some(it) {
-    it.advance(ticks)
+  if watching.is_on {
+    watching.advance(ticks)
   } else {
     @game.advance(ticks)
     judge()
@@ -147,12 +129,12 @@ pub fn advance(ticks: Size) {
 task judge_kept_try {
   restart on @source
 
-  if @showing is none and not @slides.is_empty() { judge() }
+  if not watching.is_on and not @slides.is_empty() { judge() }
 }
 
 fn judge() {
   // Only this scores what's on the table, so watching can't win.
-  proved require @showing is none
+  proved require watching.showing is none
 
   bookkeeping.note_score(@source, @game, @hints_taken)
 }
@@ -163,7 +145,7 @@ pub fn start_over() { rewind(0) }
 
 // The first slide that's taken back is lined up again, ready to be adjusted.
 fn rewind(kept: Size) {
-  claim if old @showing is not none { identical(@game, old @game) and @plan == old @plan }
+  claim if old watching.showing is not none { identical(@game, old @game) and @plan == old @plan }
 
   if not @can_undo { return }
 

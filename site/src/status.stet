@@ -8,10 +8,11 @@ import ./puzzle { max_slides }
 import ./session
 import ./sharing
 import ./slide { ticks_per_second }
+import ./watching
 import ./wording { hint_text, slide_text, streak_text }
 
 live message = match session.phase {
-  _ if session.is_showing => showing_advice()
+  _ if watching.is_on => showing_advice()
   :gliding => "The magnet is on the glass."
   :settling => "The needles are settling."
   :resting => if session.puzzle is none { free_play_advice() } else { advice() }
