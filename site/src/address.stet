@@ -46,14 +46,14 @@ pub fn move_on(from: Source, to: Source) {
   }
 }
 
-task explain_broken_link {
+pub fn explain_if_link_is_broken() {
   if @asked_link is not none and @linked is none {
     toasts.show("That link has no puzzle in it, so here's one of ours.", kind: :warning)
   }
 }
 
 // If a day can't be played, this tells the player why.
-pub fn explain(availability: Availability) {
+pub fn explain_day(availability: Availability) {
   match availability {
     :out(_) => {}
     :not_out_yet => toasts.show("That day's puzzle isn't out yet.", kind: :warning)

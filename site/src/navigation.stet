@@ -24,7 +24,11 @@ pub fn open(next: Source) {
 // A device whose clock says that it's before 2027 has no puzzle for today.
 pub fn open_today() {
   today.catch_up()
-  if today.date < days.first_day { address.explain(:no_such_day) } else { open(:day(today.date)) }
+  if today.date < days.first_day {
+    address.explain_day(:no_such_day)
+  } else {
+    open(:day(today.date))
+  }
 }
 
 // Back and Forward lead to a link or a day, and away from one.
@@ -33,7 +37,7 @@ task follow_address {
 
   if address.asked_day is some(text) {
     today.catch_up()
-    address.explain(days.availability(text, today.date))
+    address.explain_day(days.availability(text, today.date))
   }
 
   addressed = address.source()
@@ -44,4 +48,12 @@ task remember_level {
   restart on session.source, session.slides, session.hints_taken
 
   if session.source is :level(index) { address.remember_level(index) }
+}
+
+task explain_broken_link { address.explain_if_link_is_broken() }
+
+task judge_on_arrival {
+  restart on session.source
+
+  session.judge_resumed_try()
 }

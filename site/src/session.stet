@@ -126,9 +126,7 @@ pub fn advance(ticks: Size) {
 }
 
 // A slide that was left playing out comes back settled, and hasn't been scored yet.
-task judge_kept_try {
-  restart on @source
-
+pub fn judge_resumed_try() {
   if not watching.is_on and not @slides.is_empty() { judge() }
 }
 
