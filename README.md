@@ -1,254 +1,243 @@
 # The Passing Magnet
 
-A puzzle in a web page. Dozens of compass needles lie under glass, holding one another in chains and
-whirls. Slide a spinning magnet over them, bending it round iron studs, and leave them as they're
-pictured in three slides or fewer.
+The Passing Magnet is a puzzle in a web page. Dozens of compass needles lie under glass, holding one
+another in chains and whirls. You slide a spinning magnet over them, bending its course round iron studs,
+and try to leave them as they're pictured in three slides or fewer. There are twelve levels on six tables,
+a new puzzle each day, and free play, where you make a puzzle for a friend.
 
-    stet run --watch       # serves it at http://127.0.0.1:8080
+## Run it, and win a first puzzle
+
+It's written in Stet, whose pages are experimental. Run this, and open http://127.0.0.1:8080.
+
+    stet run --watch
+
+1. The page opens on First Pass, and the tally says "19 of 59 match".
+2. Set **Gate** to 7 o'clock and **Aim** to 15° left, and leave Gentle and Clockwise as they are. The white
+   scuffs on the glass turn gold.
+3. Press **Slide**, and wait for the needles to settle. All 59 match, and you've won Gold.
+
+This plays the same game in a simulated browser. Each notch of aim is 5°, so -3 is 15° left.
+
+```sh
+stet eval site/src/app.stet <<'END'
+tab = open_tab("/"); tab.type("Gate", "7"); tab.type("Aim", "-3"); tab.click("Slide"); tab.click("Skip ahead"); tab.texts(css(".tally, .medal"))
+END
+```
+
+It prints `["59 of 59 match", "Gold"]`, and then all that the page shows.
+
+These commands are for working on the game.
+
     stet test --scripts    # runs the tests, many of them in Chromium
     stet prove             # proves the claims
     stet release           # writes the site to site/dist
 
-It's written in Stet, whose pages are experimental. It has been tried only in Chromium.
-
-## What the owner has decided
-
-- **Settling stays five seconds.** A needle that's still creeping then is held, and read where it is.
-- **No picture changes from now on,** of a level or a link, so links and scores need no version. The fix
-  that lets a magnet glide on after grazing a stud stands.
-- **A link may have a spare slide,** and so be won in fewer than it was made in.
-- **Watching before the first win makes the medal Bronze at best,** and all else under Show me stands.
-- **Only one friend's link is kept,** and a hint on another replaces it.
-- **Watching a link, or an earlier day with the same picture, costs the other puzzle nothing.**
-- **A medal that full storage refused may be lost,** as the page warns.
-- **Done on a won puzzle puts the focus on Next puzzle.**
-
 ## What must always hold
 
-- A click or tap, single or double, never costs more than its note said.
-- A day that's first won by a slide made on its own date counts toward the streak, however you leave.
-- Zooming never makes a slide, and a hint never loses that puzzle's slides.
+- Every picture is what one to three recorded slides leave on its table, and differs from how that begins.
+- No picture ever changes, whether it's a level's, a day's or a link's. So links and scores need no version.
+- Where the needles come to rest depends on the slides alone, and not on the frame rate, skipping or undoing.
+- A slide has no score until it has settled, which is five seconds after the magnet has gone.
+- Watching never wins, and changes no try or best score.
+- A puzzle's first win fixes its medal and its date for good.
+- A click or tap, single or double, never costs more of a medal than its note said.
+- A day's win goes by the local date when its slide was made, however you leave, so one that's on time always
+  counts toward the streak.
+- Zooming never makes a slide.
+- A hint never loses that puzzle's saved slides, or shortens its saved hints.
 
-## How to play
+## The rules
 
-Pick a numbered gate, drag on the glass to aim, choose a pace and a spin, and press **Slide**. Or drag
-from a gate onto the glass and let go. **How to play** lists the keys. A pinch on the table zooms at
-any time, makes no slide, and leaves the lined-up slide as it was before the first finger came down.
+### Slides and scores
 
-One notch of aim can change half the needles, so the table gives clues. The slides that made the picture
-left white scuffs, which turn gold when your course follows them. Their spins and their order are yours
-to find. A needle that doesn't match is ringed, with a dot where it should point. Undo is free, hints
-cost only a medal, and any slides that match the picture win, whether or not they're the recorded ones.
+Pick a numbered gate, drag on the glass to aim, choose a pace and a spin, and press **Slide**. You can also
+drag from a gate onto the glass and let go, or use the keys that **How to play** lists.
 
-There are twelve puzzles on six tables, and the browser keeps your best score on each. In
-**Free play**, your own slides become a puzzle that you can send as a link, and the browser keeps
-the pattern that you left on each table.
+The magnet never overlaps a stud, glides on after grazing one, and is off the glass within seven seconds.
+A slide plays at 60 ticks a second, and waits while its tab is hidden. **Skip ahead** finishes it at once.
+You can make another when it has settled, unless you've won or made three. **Undo** is free, and a slide
+that's taken back before it settles wins nothing.
 
-Once you move on from a friend's link, Back returns to it, and a reload doesn't. No other move adds a
-step for Back. Forward from the link opens the day that you were on, if any, or else what a bare
-address does.
+A needle that's still creeping when its time is up is held where it is. Each is read as the closest of
+eight directions, which its color shows, and a tie goes to the first, clockwise from north. The score is the
+number that read as pictured. Any slides that match them all win, whether or not they're the recorded ones.
 
-A double click or tap that closes a dialog does just what a single one does. For half a second, another
-press on that spot is ignored. The same goes for Hint, Show me and Done: each ignores a click or tap for
-half a second after one that counted. Presses by key always count.
+### Clues and hints
 
-On a phone of 390x664, 390x800 or 844x390, a puzzle shows these together without scrolling: the whole
-table, at least 300 pixels across, the picture, the tally, the advice with its button, Pace, Spin, Slide
-and Undo, Show me, the newest hint, and a win's medal and streak. The table stays put as the advice changes. The
-Gate and Aim sliders and the list of slides come below, and nothing scrolls sideways.
+One notch of aim can change half the needles, so the table gives clues.
+
+- Each recorded slide left a track of white scuffs, which turn gold when your course follows them. A slide
+  with that gate, aim and pace wipes off one such track. The spins and the order are yours to find.
+- At rest, a needle that doesn't match is ringed, with a dot where it should point.
+- The advice names your first slide that differs from the recording. It blames the spin or the order if a
+  recorded slide that's still to come has that gate, aim and pace.
+- **Hint** gives each recorded slide's gate in turn, and then each slide in full.
+
+### Show me
+
+Every puzzle has **Show me**, won or not, but free play doesn't. It's disabled while your own slide plays.
+
+It starts a *showing*, in this tab alone. The table goes back to how it begins, and the recorded slides play
+in order, just as they do by hand. Each starts when the last has settled, and Skip ahead ends only the one
+that's playing. The advice gives each one's full hint, and at the end the needles stay as pictured.
+
+Meanwhile the tally is "–", and there are no rings, scuffs or dotted course. Aiming, Pace, Spin, Slide, Undo,
+Start over and Hint do nothing, and your own slides and hints stay listed.
+
+The button now reads **Done**. At any moment, it puts back your slides, tally and lined-up slide, or else your
+win, with the focus on Next puzzle. Reloading or opening anything else also ends a showing, but picking the
+puzzle that's open doesn't.
+
+### Medals
+
+A win on a level or a day earns Gold with no hint, Silver if hints gave only gates, and Bronze if any gave a
+whole slide. Until the first win, notes by Hint and Show me say when pressing them would lower the medal.
+
+- Every hint that this browser has taken on the puzzle counts, in any tab, even if the try has since lost it.
+  Taking the same hint again costs no more.
+- Show me counts as a whole slide's hint from the moment that it's pressed, but adds nothing to the list.
+- Hints and showings cost only their own puzzle, even if a link or another day has the same picture.
+- Links and free play earn neither a medal nor a best score.
+
+### Levels, free play and links
+
+**Puzzles** lists the twelve levels. After a win on one or on a link, **Next puzzle** opens the next level that's
+unsolved. Levels and days are fair: their needles have really stopped, no recorded slide can be left out, and
+each track fits just one gate, aim and pace.
+
+In **Free play**, your own slides become a puzzle that you can send as a link. A link need not be fair. Its
+needles may not have stopped, and it may have a slide to spare, and so be won in fewer than it was made in. Its
+four scuffs for each slide fit just one gate and aim, and the advice says if the pace is wrong.
+
+### Days and the streak
+
+Every date from 1 January 2027 on has a puzzle, which is the same for everyone. **Today** opens the one for
+your local date, and is marked until that's won. The calendar in Puzzles opens at this month. It opens any
+day up to today, and shows its medal, or else any best score.
+
+- Mondays and Tuesdays are made in one slide, Wednesdays to Fridays in two, and weekends in three. The tables
+  take turns daily in Free play's order, starting with Furrows.
+- At least a third of a day's needles differ from the start, and each slide leaves four scuffs. A day that's
+  made in two or three slides can't be won in one.
+- There are 378 pictures, all different and none a level's. They begin again on 14 January 2028, as new days
+  with their own tries and medals.
+- At midnight the open puzzle stays, while Today, the calendar and the streak move on.
+- After a day's win, Next puzzle opens the latest unwon day up to today, if there is one.
+- The streak is the unbroken run of days, ending today or yesterday, that were each first won on their own
+  date. A late win earns its medal, but mends no streak.
+
+If you leave a day's winning slide before it settles, its win still counts in Today, the calendar and the
+streak. It counts at once if you open anything else, reload or close the tab. Switching tabs is leaving too,
+and so is a crash. Another tab that's in view then counts the win a second after the slide should have
+settled, and an Undo after that is too late.
+
+### Addresses
+
+A link's address is like `?puzzle=rings-344-579`, and a day's is like `?day=2027-03-01`. If there's a `puzzle`,
+even a broken one, `day` is ignored. A bare address opens the level that was last opened or played, in any
+tab. If that's solved, or there's none, it opens the first that's unsolved.
+
+A broken link gets a notice, and then what a bare address opens. So does a date that isn't out yet, is before
+2027 or isn't real. The address stays until you move on, so a reload after midnight can open the day.
+
+Once you move on from a link, Back returns to it, and a reload doesn't. No other move adds a step for Back.
+Forward from the link opens the day that you were on, if any, or else what a bare address does.
+
+### What the browser keeps
+
+It keeps medals, best scores, tries, and the pattern that you left on each table in free play, and its tabs
+share them. A best score is a win, or else the score with the most matches. A *try* is a puzzle's slides and
+the hints taken.
+
+- Each level and each day keeps its own try. Only one link does, which is the last on which you made a slide
+  or took a hint. Opening, undoing or winning another doesn't replace it.
+- A slide that you left playing comes back settled, and is scored and shown then, even if it's a day's win
+  that has already counted.
+- A win stays on show, but its puzzle next opens bare, without hints. If you take back a slide of it first,
+  what's left is a try again, hints and all.
+- Tabs on one puzzle each go on showing their own try. The latest slide, undo or win decides which is kept.
+- A saved try is ignored if it can't be read, or was made for another table or recording.
+- If storage is full, the page says so. Tries, hints and medals then last in that tab until it's reloaded, and
+  a medal that was refused may be lost even if you make room.
+- A puzzle that was solved before there were medals stays "Solved" until its next win earns one, and hints in
+  a try from that time count. A slide that was saved without a date goes by the day when it's scored.
+
+A browser has no lock on its storage, so a win can't take account of what another tab did in the last few
+milliseconds. One that's killed before it has written its storage to disk loses the slide.
+
+### Clicks, touch, screens and sound
+
+A double click or tap that closes a dialog does just what a single one does, since another press on that spot
+is ignored for half a second. Hint, Show me and Done each ignore a click or tap for half a second after one
+that counted. Presses by key always count.
+
+A pinch on the table zooms at any time, and puts the lined-up slide back as it was before the first finger
+came down.
+
+On a phone of 390x664, 390x800 or 844x390, you can play without scrolling. In view together are the whole
+table, at least 300 pixels across, the picture, the tally, the advice with its button, Pace, Spin, Slide, Undo,
+Show me, the newest hint, and a win's medal and streak. The table stays put as the advice changes. The Gate and
+Aim sliders and the list of slides come below, and nothing scrolls sideways.
 
 In a light or dark high-contrast theme, every label can be read, even a disabled one. What's chosen or open
 has the theme's highlight, Today keeps its mark, and today's number in the calendar is underlined.
 
-## Show me
+The page is silent until you turn on **Sound**. Then the needles ring as they turn.
 
-The twelve, the days and friends' links have **Show me** beside the picture, won or not. Free play
-doesn't. It's disabled while your own slide plays out.
+## What's proved, and what's only tested
 
-- The table goes back to how it begins, and the recorded slides play out in order, just as they do by
-  hand. Each starts when the last has settled, and Skip ahead ends only the one that's playing. The advice
-  gives each one's full hint, and at the end the needles stay as pictured.
-- Meanwhile the tally is "–", and there are no rings, scuffs or dotted course. Aiming, Pace, Spin, Slide,
-  Undo, Start over and Hint do nothing. Your own slides and hints stay listed.
-- The button reads **Done**, which at any moment puts back your slides, tally and lined-up slide, or your
-  win. A reload, or opening anything else, ends the showing too. Picking the puzzle that's open doesn't.
-- Watching never wins, and changes no try, best score or kept link. Other tabs don't start showing.
-- Watching gives whole slides as hints, so before the first win it makes the medal Bronze at best.
-  Otherwise anyone could watch, and copy the slides for Gold.
+The proofs cover the rules as functions, for every input, but don't rule out a crash or a hang. **Whatever
+isn't called proved here is at most tested,** and that includes all that the page draws, says and saves.
 
-## The days
+| Subject | What's proved | What's only tested |
+|-|-|-|
+| Pictures | Each comes from its recorded slides and differs from the start, and repeating those slides wins. Each slide has a fixed number in a link. | Pictures never change, levels and days are fair, and the page's JavaScript gets the same pictures as the build. |
+| Slides | A game has at most three, and takes another just when the last has settled. Each plays tick by tick from where the needles rested, and only the slides decide where they end. The magnet keeps off the studs, and is gone in time. | The physics makes chains and spreading flips, and studs bend a course. All 3,024 courses reach the rail. The page keeps time, and refuses a slide after a win. |
+| Scores | Nothing is scored early. Needles are read and counted by the rule, and just the misses are to be ringed. A best score never gets worse or changes another's, and only a win solves a puzzle. | The page saves each score under the right puzzle. |
+| Clues | A slide wipes off the right track, and the advice picks the right slide and fault to blame. | The right scuffs light up, and hints come in order. |
+| Show me | A showing matches the slides made by hand at every tick, ends as pictured, and has no score. During one, the page's scoring step never runs, and its steps for time, aiming, sliding, undoing and hints leave your game alone. That part rests on Stet's experimental model of a page. | The buttons and keys use only those steps, so watching never wins. Starting and ending a showing leave your try alone. |
+| Medals | A first win earns the medal that the hints on record allow, and recording a showing makes that Bronze. Recording hints never lowers their count or changes another puzzle's. No hint or later win changes a medal that a tab already has, or its date. A cost is named exactly when the medal would fall. | Every hint and showing is recorded, and medals are saved and reach other tabs. |
+| Days | The streak is the whole run of days that count, and the next day offered is the latest unwon. A date is playable, not out yet or refused by the rule. A slide that's still playing is taken for a win exactly when it would win. | The page finds the local date, dates a win by its slide, and counts it when that's left. The claims take the first day, and which days count or are won, from the code. |
+| Tries | A try is resumed only on its own puzzle, with the needles and score of its slides made by hand. The try to be saved after a hint loses no saved slides or hints. | The page saves and finds the right try. Two tabs take random walks, and have to match a model of games played by hand. |
 
-Every date from 1 January 2027 on has a puzzle. **Today** opens the one for your local date, and is
-marked until that's won. **Puzzles** has a calendar, which opens at this month. Any day up to today
-opens from it, and shows its medal, or else any best score.
+The claims also share some things with the code, which are therefore only tested. They are the eight
+directions' vectors, the measures of "closer" and of distance, the sizes of the magnet and the studs, which
+hint tells what, and the name that a day is saved under.
 
-- Mondays and Tuesdays are made in one slide, Wednesdays to Fridays in two, and weekends in three. The
-  tables take turns daily in Free play's order, starting with Furrows.
-- Each is fair. Its needles have really stopped, and at least a third differ from the start. No recorded
-  slide can be left out, and one made in two or three can't be won in one. Each slide's four scuffs fit
-  just one gate, aim and pace.
-- A date gives everyone the same picture, for good. None is one of the twelve's, or comes twice within
-  365 days. There are 378, so they begin again on 14 January 2028, as new days with their own tries and
-  medals.
-- At midnight the open puzzle stays, and Today, the calendar and the streak move on.
-- After a day's win, Next puzzle opens the latest unwon day up to today. If there's none, it isn't offered.
-- While a day is open, the address is like `?day=2027-03-01`. A date that isn't out yet, is before 2027 or
-  isn't real gets a notice, and then what a bare address opens. The address stays until you move on, so a
-  reload after midnight opens the day. With `puzzle` in the address, even a broken one, `day` is ignored.
-- The streak is the run of days, ending today or yesterday, each first won on its own date, going by the
-  local date when the winning slide was made. A late win earns its medal, but mends no streak.
-- If you stay with a slide, nothing is judged until it settles, and one that's taken back sooner wins
-  nothing. If you leave a day's winning slide, by opening anything else, reloading or closing the tab, the
-  win counts at once in Today, the calendar and the streak. The day still shows it when it's reopened.
-- Switching tabs in the middle of a slide is leaving it too, and so is a crash. Any other tab that's in view
-  then counts the win a second after the slide should have settled, and an Undo after that is too late.
-- A saved win keeps its date. A slide that an older page saved has none, and goes by when it's scored.
+Tests of drawing read the SVG, so most of the styling is unchecked. The scripts in test/ ask Chromium about
+colors, sound, high contrast, pinching, and a page that's kept for Back. No other browser or real phone has been
+tried, and nobody has listened to the sound. Closing or crashing a real tab, and catching up after a device has
+slept or changed its zone, were only tried by hand. So was `stet test --js`, which gets the same hash of all
+the days' pictures.
 
-## Medals
-
-A win on a day or one of the twelve earns Gold with no hint, Silver if hints gave only starting gates,
-and Bronze if any gave a whole slide. Undo is free. Links and free play earn none.
-
-- Every hint taken on that puzzle in this browser before the win counts, in any tab, even if the try has
-  since lost it. A hint that's taken again, in another tab or try, gives nothing new, and costs no more.
-- Show me counts as a hint that gave a whole slide, from the moment that it's pressed, though it adds
-  nothing to the list of hints.
-- The first win fixes the medal for good. Until then, a note by Hint says when the next would lower it,
-  and one by Show me says when watching would.
-- A link is a puzzle of its own, even with the slides of a day or one of the twelve, so its hints and
-  its Show me cost nothing.
-- If storage is full, the page says so, and hints and medals last only in that tab, until it's reloaded.
-- A puzzle that was solved before there were medals stays "Solved", and its next win earns its medal.
-  Hints in a try that was saved then count.
-
-## What's kept of a try
-
-A try is a puzzle's slides and the hints taken.
-
-- Each day and each of the twelve keeps its try through reloads and visits elsewhere. So does one
-  friend's link, the last on which you made a slide or took a hint. Opening, undoing or winning another
-  doesn't replace it.
-- A slide that was still playing out comes back settled, and is scored then. Only a day's win counts sooner.
-- A win stays on show, but its puzzle next opens bare, without hints. If you take back a slide of it
-  first, what's left is a try again, hints and all.
-- An address with no link or day opens the one of the twelve that was last opened or played, in any tab. If
-  that's solved, or there's none, it opens the first that's unsolved.
-- Tabs on one puzzle each go on showing their own try, and the latest slide, undo or win decides which is
-  kept. A hint leaves that puzzle's saved slides alone, and never shortens its saved hints.
-- A saved try that can't be read is ignored. If storage is full, the page says so, and keeps tries
-  until it's reloaded.
-
-## The rules that it keeps
-
-These are proved, though the proofs don't rule out a crash or a hang. The files are in site/src. Time is
-counted in ticks, 60 to a second, and a showing is what Show me plays.
-
-| Rule | Where |
-|-|-|
-| Every picture, even from a link or for a day, is what one to three recorded slides leave on that table, and differs from how the table begins. | puzzle.stet |
-| Repeating the recorded slides gives a perfect score. | game.stet |
-| A game has at most three slides, and accepts another exactly when the last has settled and fewer than three are used. (The page also refuses one after a win or during a showing.) | game.stet |
-| After a slide, there's no score until the magnet has run its course and five more seconds have passed. | game.stet |
-| A slide plays out tick by tick from where the needles rested, and the magnet is gone for just the last five seconds. | game.stet, needles.stet |
-| Where the needles come to rest depends on the slides alone, and not on the frame rate, skipping ahead or undoing. | game.stet |
-| A needle is read as the closest of eight directions, and a tie goes to the first, clockwise from north. One that points exactly in a direction reads as that direction. | compass.stet |
-| The score is the number of needles that read as pictured, and is perfect exactly when they all do. | compass.stet, game.stet |
-| The needles to be ringed are just those that don't match, once each. There are none during a slide or in free play. | game.stet |
-| A slide that's still playing out is taken for a winning one exactly when it would have a perfect score once settled. | game.stet |
-| The magnet never overlaps a stud, and is off the glass within seven seconds. | slide.stet |
-| A puzzle's best score is its win, or else the score with the most matches. Recording a score changes no other puzzle's. Only a win makes a puzzle solved, and it stays so. | progress.stet |
-| A game that's resumed from a try has just the needles and score of one in which those slides were made by hand. | tries.stet, game.stet |
-| A saved try is resumed exactly when it was made for the same table and recorded slides. Otherwise the puzzle gets no slides or hints from it. | tries.stet |
-| The try to be saved after a hint has that puzzle's saved slides, and the longer of its saved hints and the tab's own. If that puzzle has no saved try, it's the tab's own try. | tries.stet |
-| Each slide has a fixed number in a link, which reads back as that slide. | code.stet |
-| A slide wipes off one track of scuffs if one is left that has its gate, aim and pace, and no other. | scuffs.stet |
-| You're on course exactly while your slides are the first of the recorded ones, in order. Otherwise the advice blames the first that differs. It blames the spin or order exactly when a recorded slide that's still to come has that gate, aim and pace. | coaching.stet |
-| A first win earns Gold if no hint is on record for that puzzle, Bronze if those on record give a whole slide, and otherwise Silver. Recording hints never lowers their count, or changes another puzzle's. | medals.stet, hints.stet |
-| Recording a showing makes that puzzle's first win Bronze. It changes no medal that's already won, and no other puzzle's hints. | medals.stet |
-| Once a tab has a puzzle's medal, no hint or later win changes it or its date, whether that win is its own or another tab's. | medals.stet |
-| Before the first win, the next hint or Show me is said to cost a medal exactly when it would lower the one you'd earn, and the lower medal is named. After it, neither is. | medals.stet |
-| The streak is the whole unbroken run of days that count, back from today if today counts, and otherwise from yesterday. | streak.stet |
-| The day that's offered next is the latest unwon one from the first day to today, and there's none only if all are won. | streak.stet |
-| A date in the address can be played exactly when it's a real one from the first day to today. It "isn't out yet" exactly when it's a real one after today, and not before the first day. | days.stet |
-| A showing plays the recorded slides in order from how the table begins, each once the last has settled, and skipping ahead ends only one. At each tick it has the needles and magnet of those slides made by hand. | showing.stet |
-| A showing comes to rest only after its last slide, with every needle as pictured. It never has a score, or needles to be ringed. | showing.stet |
-| During a showing, the page's scoring step never runs. Its steps for passing time, sliding and taking slides back leave your game as it is, aiming leaves your lined-up slide, and taking a hint adds none. | session.stet |
-
-The proofs stop at those files. In session.stet they cover just that last row, and rest on Stet's
-experimental model of a page. These are only tested:
-
-- That watching never wins, sets a best score or changes your slides. The proof covers the steps in that last
-  row, but not that the buttons and keys use only those steps.
-- Which days count toward the streak (those first won on their own dates), which count as won, and that the
-  first day is 1 January 2027. The claims take all three from the code.
-- That a win gets the date of its slide, and is counted when that's left and not before. streak.tests
-  leaves in nine ways, on either side of midnight, and looks from other tabs. Closing and crashing a real
-  tab were tried by hand. A browser that's killed before it has written its storage to disk loses the slide.
-- The physics: that needles swing smoothly after the magnet and form chains and whirls, that flips
-  spread after it has left, and that studs bend the course. The proofs hold whatever the needles do.
-- That the magnet gets anywhere, since its claims only limit a course. A test follows all 3,024 courses
-  from their gates to the rail.
-- That pictures never change. pictures.tests holds the twelve levels' and six links', needle by needle,
-  a hash of all the days', and a hash of every bit that each of the 1,008 first slides leaves on each table.
-- That the days are fair, have the right table and number of slides, and don't repeat too soon. days.tests
-  checks all 378, and tries all 1,008 single slides against each.
-- That every hint and showing is recorded, that medals are saved and reach other tabs, and that old tries' hints count.
-  The two tabs' walks check medals too. A browser has no lock on its storage, so a win can't take account
-  of what another tab did in the last few milliseconds.
-- That starting and ending a showing leave the player's try, best score and kept link alone, that the
-  table draws the showing, and when it ends. goal.tests has the cases, and the two tabs' walks watch too.
-  test/going_back.mjs checks that it has ended when Back returns to a page that the browser kept.
-- Finding the local date, what moves on at midnight, the calendar, and a day's address. Catching up
-  after a device has slept or changed its zone was only tried by hand.
-- What the claims share with the code: the eight directions' vectors, the measures of "closer" and of
-  distance, the sizes of the magnet and the studs, the order of the hints, and the name that a day's
-  medal is kept under.
-- That the page runs 60 ticks a second on slow and fast screens, which makes the settling period
-  five seconds, and waits while it's hidden. **Skip ahead** runs the remaining ticks at once.
-- That the page's JavaScript gets the same pictures as the build. Page tests win all twelve levels,
-  and read back the six links' pictures and some days'. `stet test --js`, which the gate doesn't run, gave
-  the same hash of all the days'.
-- That in those twelve, the needles have really stopped, no recorded slide can be left out, and the
-  scuffs fit just one gate, aim and pace. A link's four scuffs for each slide fit just one gate and aim,
-  and the page says if the pace is wrong. It may have a slide to spare, or needles that haven't stopped.
-- That the page records a score under the right level, and none for a link or free play, and that it's
-  saved, with other tabs open too. That each table keeps its pattern, and that tabs share it.
-- Saving and finding tries, that Hint saves the try that's proved above, and all else under "What's kept of
-  a try". Two tabs take drawn walks through the page, and have to show what a model of games played by
-  hand does.
-- Back and Forward, a link's text, which scuffs light up, the gestures, the keys, the hints and the
-  advice's words.
-- That it fits those three phones with every advice, hint and medal and while showing, and that a double click or tap
-  doesn't fall through a dialog, or cost more on any button than its note said. These run in Chromium,
-  and no real phone has been tried.
-- That a pinch zooms, and changes nothing in the game. gesture.tests draws touches of two and three fingers,
-  and test/pinching.mjs reads the zoom in Chromium's emulation of a phone.
-- What's drawn. Tests read back the needles, at rest and swinging, and the chains, rings, scuffs, magnet
-  and wake. They read the SVG and not its pixels, so most of the styling is unchecked.
-- High contrast. test/high_contrast.mjs measures the pixels of each label and choice on twelve screens, in
-  Chromium's emulation of both themes.
-- That scuffs are white and turn gold, that the eight directions and three medals have their colors, and
-  that notes start with Sound on and none with it off. A page test can't observe these, so
-  test/colors_and_sound.mjs asks Chromium, and runs only with `--scripts`. Nobody has listened to the
-  sound.
-
-How soon a day opens was measured by hand: 0.1 seconds for one of three slides, or 0.4 with the processor
-slowed four times. Loading the page at a day, that slowly and with ten years of medals, took 0.8. A showing
-of three slides ran at 59 frames a second, as a player's own slide does, and paused for at most 0.05
-seconds between slides.
+Speed is measured by hand. A day of three slides opens in 0.1 seconds, or 0.4 with the processor slowed four
+times, and loading the page that slowly with ten years of medals takes 0.8. Slides and showings run at 59
+frames a second, with a pause of at most 0.05 seconds between a showing's slides.
 
 ## The code
 
-The rules have no vars or views. Read them in the order vector, compass, slide, needles, board, puzzle
-and game, and then showing, tries, days, medals and streak. session.stet holds the page's state, today.stet
-follows the clock, saved_tries.stet, saved_medals.stet and winning_slides.stet use the browser's storage,
-and app.stet puts the views together.
+The page is in site/src, and these names are of its .stet files. Read the first two rows first, in order.
+
+| Part | Files |
+|-|-|
+| The physics and a game, which have no vars or views | vector, compass, slide, needles, board, puzzle, game |
+| The other rules, which have none either | showing, scuffs, coaching, hints, medals, progress, tries, patterns, catalog, code, days, streak, sources |
+| The game on the table | session has the player's moves, watching has the showing, and frame_clock moves both on. awards has the medal and the streak. |
+| Getting to a game | address reads and writes the address, and navigation opens things. today follows the date, and presence waits for the player to leave or return. |
+| Storage | bookkeeping says what each move saves. saved_tries, saved_medals, saved_scores, saved_patterns and winning_slides each keep one kind of thing, and address keeps the last level. |
+| Input and sound | keys, gesture, pointing, double_press, chimes |
+| Views, most with a .css file | app, goal, tabletop, field, clues, magnet_view, controls, status, sharing, medal_view, panel, gallery, calendar, help |
+| Helpers for views | chains, svg, wording |
+
+A .tests file tests the module of its name. The exceptions are player.tests, which has the page tests' helpers,
+and history, old_storage, phone, pictures and wandering, which span the page. The scripts in test/ share the
+driver and the answers in test/support. Stet writes saved/, its record of the saved types, and proofs/.
 
 catalog.stet lists the levels' slides, which scout/main.stet found, and almanac.txt the days', which
-scout/almanac.stet found. The needles are chaotic, so any change to the physics or a table would change
-its pictures, those of links and days included. That isn't allowed, and fails pictures.tests.
+scout/almanac.stet found. The needles are chaotic, so any change to the physics or a table changes its
+pictures, and fails pictures.tests.
 
-The page uses Stet's look, icons, dialog, shortcuts and toasts. It leaves out extra/undo, since a game
-is its list of slides and undoing replays all but the last; tabs, since free play is the same screen
-with another game on it; extra/data_table, since the calendar is a grid of buttons, with no rows to sort
-or turn into cards; and tooltips, since the buttons lose their words only on a narrow screen.
+The page uses Stet's look, icons, dialog, shortcuts and toasts. It leaves out extra/undo, since undoing just
+replays all but the last slide, and tabs, since free play is the same screen with another game on it. It
+leaves out extra/data_table, since the calendar is a grid of buttons with no rows to sort, and tooltips, since
+the buttons lose their words only on a narrow screen.
